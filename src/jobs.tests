@@ -1,0 +1,52 @@
+import system { FakeDisk }
+
+with Fs, Disk, FileInfo, FileControl = FakeDisk.new()
+
+const backup = """
+  [backup]
+  command = tar cf x.tar --exclude=a#b .
+  calendar = 30 2 * * *
+  missed = latest
+  max_late = 2d
+  repeat = safe
+  """
+
+fn mistake_in(text: Str) -> Text {
+  _ = parse(text) catch e { return "{e.line_number}: {e.message}" }
+  "no mistake"
+}
+
+test "a job is read, with UTC and no timeout unless it says otherwise" {
+  plain = parse(backup).values()[0]
+  expect plain.name == "backup" and plain.command == "tar cf x.tar --exclude=a#b ."
+  expect "{plain.calendar.cron}" == "30 2 * * *" and plain.calendar.zone == "UTC"
+  expect plain.policy == Policy { missed: :latest, max_late: 48h, repeat: :safe }
+  expect plain.timeout == forever
+
+  job = parse("# Nightly.\n\n{backup}\r\n  zone=Asia/Tokyo\ntimeout = 1h").values()[0]
+  expect job.calendar.zone == "Asia/Tokyo" and job.timeout == 1h
+  expect parse(backup.replace("2d", "forever")).values()[0].policy.max_late == forever
+  expect parse("").is_empty()
+}
+
+test "a mistake is reported with its line" {
+  expect mistake_in("missed = all") == "1: expected a job's [name] first"
+  expect mistake_in("{backup}\n{backup}") == "7: backup is declared twice"
+  expect mistake_in("{backup}\nrepeat = unsafe") == "7: repeat is given twice"
+  expect mistake_in("{backup}\nsoon") == "7: expected key = value"
+  expect mistake_in("{backup}\nzone =") == "7: zone has no value"
+  expect mistake_in("{backup}\nzone = Mars") == "7: zone must be a name such as Europe/Berlin"
+  expect mistake_in("{backup}\nlate = 1h").starts_with("7: late isn't one of command, calendar")
+  expect mistake_in(backup.replace("repeat = safe", "")) == "1: backup has no repeat"
+  expect mistake_in(backup.replace("safe", "yes")) == "6: repeat must be safe or unsafe"
+  expect mistake_in(backup.replace("latest", "some")) == "4: missed must be all or latest"
+  expect mistake_in(backup.replace("2 * *", "2 30 2")) == "3: calendar is never due"
+  expect mistake_in(backup.replace("30 2", "61 2")).starts_with("3: calendar is invalid: ")
+  expect mistake_in(backup.replace("2d", each("0s", "-1h", "2"))).starts_with("5: max_late must be")
+  expect mistake_in(each("[]", "[a b]", "[-a]", "[a")).starts_with("1: expected a [name]")
+}
+
+test "a damaged file is read or refused, without a panic" (position: u8, inserted: Text) {
+  cut = Int(position) % backup.size
+  _ = mistake_in("{backup[..cut]}{inserted}{backup[cut..]}")
+}
