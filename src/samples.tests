@@ -1,7 +1,9 @@
 // Helpers that the tests of several modules share.
 import time
 import zone
-import ./calendar { Calendar }
+import ./account { Account, Ending, Event, Outcome, Run, Skip }
+import ./calendar { Calendar, Span }
+import ./jobs { Repeat }
 
 // Reads a date and time in UTC, such as "2027-03-01 09:00".
 pub fn utc(text: Str) -> Moment {
@@ -13,4 +15,22 @@ pub fn at(time_of_day: Str) -> Moment { utc("2027-03-01 {time_of_day}") }
 
 pub fn calendar_of(cron: Str, zone_name: Str = "UTC") -> Calendar {
   Calendar { cron: zone.parse_cron(cron), zone: zone_name }
+}
+
+pub fn span_of(first: Str, last: Str, count: Int) -> Span {
+  Span { first: at(first), last: at(last), count }
+}
+
+pub fn started(due: Str, repeat: Repeat, combined: Span? = none) -> Event {
+  :started(Run { due: at(due), repeat, combined })
+}
+
+pub fn ended(due: Str, outcome: Outcome) -> Event { :ended(Ending { due: at(due), outcome }) }
+pub fn too_late(span: Span) -> Event { :skipped(Skip { span, reason: :too_late }) }
+
+// Every event has to be accepted.
+pub fn account_after(events: [Event]) -> Account {
+  var result = Account.new()
+  for event in events { expect result.apply(event) }
+  result
 }
