@@ -1,0 +1,72 @@
+// Decides what to do next about one job: skip, combine, run or retry. It's given the time, and
+// only proposes events, which the job's account still has to accept.
+import ./account { Account, Event, Run, Skip }
+import ./calendar { Calendar, Era, Timeline }
+import ./jobs { Policy }
+
+// The gap between one Moment and the next.
+const instant = 1us
+
+// Returns the event that puts `declared` in force, or none if it already is. The old calendar keeps
+// the due times that have passed, so an edit neither invents missed runs nor loses any.
+pub fn calendar_change(job: Account, declared: Calendar?, now: Moment) -> Event? {
+  if is_same(job.eras.last()?.calendar, declared) { return none }
+  :scheduled(Era { from: max(now, job.reached()), calendar: declared })
+}
+
+fn is_same(recorded: Calendar?, declared: Calendar?) -> Bool {
+  (some(a), some(b)) = (recorded, declared) else return recorded is none and declared is none
+  "{a.cron}" == "{b.cron}" and a.zone == b.zone
+}
+
+// Returns the next step, or none if there's nothing to do yet. Only the due times up to `until`
+// are looked at, and their lateness is measured at `now`. A job that's been removed has no policy.
+pub fn next_event(
+  job: Account,
+  timeline: Timeline,
+  policy: Policy?,
+  until: Moment,
+  now: Moment,
+) -> Event? {
+  require until <= now
+
+  if job.is_running() { return none }
+  rules = policy
+    else return :skipped(Skip { span: try timeline.span(job.through, until), reason: :removed })
+  if should_retry(job, timeline, rules, until, now) {
+    return :started(Run { due: job.through, repeat: :safe })
+  }
+
+  last_too_late = now - rules.max_late - instant
+  if timeline.span(job.through, min(until, last_too_late)) is some(span) {
+    return :skipped(Skip { span, reason: :too_late })
+  }
+
+  first = try timeline.next(job.through)
+  if first > until { return none }
+  match rules.missed {
+    :all => :started(Run { due: first, repeat: rules.repeat })
+    :latest => {
+      due = (try timeline.span(job.through, until)).last
+      combined = timeline.span(job.through, due - instant)
+      :started(Run { due, repeat: rules.repeat, combined })
+    }
+  }
+}
+
+// A job that only wants its latest due time has no use for a retry once a newer one has come.
+fn should_retry(
+  job: Account,
+  timeline: Timeline,
+  policy: Policy,
+  until: Moment,
+  now: Moment,
+) -> Bool {
+  is_superseded =
+    policy.missed == :latest and timeline.next(job.through) is some(newer) and newer <= until
+  job.phase == :may_retry
+    and policy.repeat == :safe
+    and job.through <= until
+    and now - job.through <= policy.max_late
+    and not is_superseded
+}
