@@ -1,0 +1,105 @@
+// The file that remembers every event. Each line is a checksum and a record in JSON, and is synced
+// before the next is added, so a crash can tear only the last one.
+import crc
+import io
+import json { Json }
+import ./account { Account, Event }
+
+pub data Record { at: Moment, job: Text, event: Event }
+
+Record is Json { is_saved = true }
+
+pub type Unusable = damaged(line_number: Int) | shortened
+
+Unusable is Shown {
+  fn text(self) -> LogLine {
+    match self {
+      :damaged(line_number) => "the journal is damaged at line {line_number}"
+      :shortened => "the journal lost records while it was in use"
+    }
+  }
+}
+
+fn checksum(body: [u8]) -> Text { Int(crc.crc32(0, body)).hex(8) }
+
+fn encode(record: Record) -> Text {
+  body = json.encode(record)
+  "{checksum(body)} {body}\n"
+}
+
+fn decode(line: [u8]) -> Record? {
+  (sum, some(body)) = line.cut(' ') else return none
+  if sum != checksum(body).bytes { return none }
+  json.decode_saved<Record>(body) catch _ { return none }
+}
+
+// What the lines so far add up to. `end` is where the last whole one ends.
+type Replay { accounts: Map<Text, Account> = Map(), end: Size = 0, line_count: Int = 0 }
+
+// Returns false if the job's account refuses the record.
+fn Replay.add(edit self, record: Record, line_size: Size) -> Bool {
+  if not @accounts.get_or_insert(record.job, Account.new()).apply(record.event) { return false }
+  @end += line_size
+  @line_count += 1
+  true
+}
+
+// Reads the lines that are new, and stops at a torn end. That's a last line with no newline, or
+// with the zeros that a power cut leaves. Any other bad line is an error, since it may have been
+// the only sign that a job has run.
+fn Replay.read_on(edit self, file: io.File, visit: fn(Record)) {
+  size = file.size()
+  var lines = file.reader(at: @end)
+  while lines.read_until('\n') is some(line) {
+    line_end = @end + line.size + 1
+    if line_end > size or (line_end == size and line.has(0)) { return }
+    damage = Unusable.damaged(@line_count + 1)
+    record = decode(line) else fail damage
+    if not @add(record, line.size + 1) { fail damage }
+    visit(record)
+  }
+}
+
+// The journal, open for adding. Other processes may add to it too, between this one's turns.
+pub type Journal { file: Path, replay: Replay, bookmark: io.Bookmark? }
+
+pub fn Journal.open(folder: Path) -> Journal {
+  var journal = Journal { file: "{folder}/journal", replay: Replay {}, bookmark: none }
+  turn = journal.take_turn()
+  journal.bookmark = turn.into_bookmark()
+  journal
+}
+
+pub fn Journal.accounts(self) -> read Map<Text, Account> { @replay.accounts }
+
+// Returns true once the event is on the disk, or false if the job's account refuses it. After a
+// failure, the accounts may be ahead of the disk, so this Journal mustn't be used again.
+pub fn Journal.append(edit self, job: Str, event: Event) -> Bool {
+  var turn = @take_turn()
+  record = Record { at: Clock.now(), job, event }
+  line = encode(record)
+  is_accepted = @replay.add(record, line.size)
+  if is_accepted {
+    turn.add(line)
+    turn.sync()
+  }
+
+  @bookmark = turn.into_bookmark()
+  is_accepted
+}
+
+// Locks the file, and catches up with whatever has happened to it.
+fn Journal.take_turn(edit self) -> io.Appender {
+  var turn = io.open_appender(@file, @bookmark.take())
+  if turn.change is :same { return turn }
+
+  known_end = @replay.end
+  if turn.change is :other { @replay = Replay {} }
+  @replay.read_on(turn.file, _ => {})
+  if @replay.end < known_end { fail Unusable.shortened }
+
+  // A writer that was killed may have left its last line torn, or whole but not yet synced.
+  turn.cut_to(@replay.end)
+  turn.sync()
+  turn
+}
