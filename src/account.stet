@@ -20,6 +20,10 @@ pub fn Run.first_due(self) -> Moment { @combined?.first else @due }
 pub type Outcome = completed | failed | unknown
 pub data Ending { due: Moment, outcome: Outcome, detail: Text = "" }
 
+pub fn Ending.of_crash(due: Moment) -> Ending {
+  Ending { due, outcome: :unknown, detail: "the runner died" }
+}
+
 pub type Event =
   | scheduled(Era)
   | skipped(Skip)

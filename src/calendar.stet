@@ -84,5 +84,9 @@ pub fn Timeline.span(self, after: Moment, until: Moment) -> Span? {
   Span { first, last, count }
 }
 
+pub fn Span.describe(self) -> Text {
+  if @count == 1 { show(@first) } else { "{@count} times from {show(@first)} to {show(@last)}" }
+}
+
 // Writes a time in UTC, to the second, as in 2027-03-01T09:00:00Z.
 pub fn show(moment: Moment) -> Text { "{time.Timestamp.of(moment.round_down(1s))}" }

@@ -20,6 +20,8 @@ Unusable is Shown {
   }
 }
 
+const no_account = Account.new()
+
 fn checksum(body: [u8]) -> Text { Int(crc.crc32(0, body)).hex(8) }
 
 fn encode(record: Record) -> Text {
@@ -71,6 +73,9 @@ pub fn Journal.open(folder: Path) -> Journal {
 }
 
 pub fn Journal.accounts(self) -> read Map<Text, Account> { @replay.accounts }
+
+// A job that has no records has an empty account.
+pub fn Journal.account(self, job: Str) -> read Account { @replay.accounts.get(job) else no_account }
 
 // Returns true once the event is on the disk, or false if the job's account refuses it. After a
 // failure, the accounts may be ahead of the disk, so this Journal mustn't be used again.

@@ -15,9 +15,7 @@ fn save_three_lines() -> List<u8> {
   io.read("state/journal")
 }
 
-fn saved_account() -> Account {
-  Journal.open("state").accounts().get("mail") else panic("mail has no account")
-}
+fn saved_account() -> Account { Journal.open("state").account("mail") }
 
 test "what's appended is there after a power cut" {
   _ = save_three_lines()

@@ -1,21 +1,26 @@
-// catchup [--jobs FILE] COMMAND
+// catchup [--jobs FILE] [--state FOLDER] COMMAND
 import cli
 import io
 import settings
 import system
 import ./jobs { Job }
 import ./reports
+import ./runner
 
 // Runs periodic jobs, and catches up on those that were missed.
 data Options {
-  jobs: cli.File?,  // the jobs file (default: ~/.config/catchup/jobs.conf)
+  jobs: cli.File?,   // the jobs file (default: ~/.config/catchup/jobs.conf)
+  state: cli.File?,  // where to keep the journal (default: ~/.local/state/catchup)
   command: Command,
 }
 
 type Command =
+  | once   // catch up on what is due now, and exit
   | check  // check the jobs file, and show when each job is next due
 
-Options is cli.Cli { jobs as "--jobs FILE", command as "COMMAND" }
+Options is cli.Cli {
+  jobs as "--jobs FILE", state as "--state FOLDER", command as "COMMAND"
+}
 
 fn Options.jobs_file(self) -> Path {
   @jobs?.path()
@@ -24,8 +29,16 @@ fn Options.jobs_file(self) -> Path {
     else fail settings.invalid("HOME", "it isn't set, so pass --jobs")
 }
 
+fn Options.state_folder(self) -> Path {
+  @state?.path()
+    else settings.path("XDG_STATE_HOME/catchup")
+    else settings.path("HOME/.local/state/catchup")
+    else fail settings.invalid("HOME", "it isn't set, so pass --state")
+}
+
 fn perform(options: Options) {
   match options.command {
+    :once => runner.run_once(options.state_folder(), jobs.read(options.jobs_file()))
     :check => io.write_stdout(reports.next_due(jobs.read(options.jobs_file()), Clock.now()))
   }
 }

@@ -1,5 +1,6 @@
 // These tests run the real main on a simulated machine, which starts on 2027-03-01 at 09:00 UTC.
-import server/scenarios { CommandResult, run_command, write_file }
+import exec { Script }
+import server/scenarios { CommandResult, move_clock, run_command, write_file }
 
 with scenarios
 
@@ -59,5 +60,82 @@ test "a jobs file that's wrong or missing exits with 2" {
       == CommandResult { exit_code: 2, stderr: "catchup: other:6: repeat must be safe or unsafe\n" }
     expect run_command("check --jobs absent")
       == CommandResult { exit_code: 2, stderr: "catchup: absent: no such file or folder\n" }
+  })
+}
+
+// Makes the command `name` take this long, and exit with this code.
+fn script(name: Str, takes: Duration = 1s, code: Int = 0) {
+  Exec.register("/bin/sh", Script { steps: [:sleep(takes)], code }, [name])
+}
+
+// Lists the commands that were started, each with the time of day that it was due.
+fn starts() -> Text {
+  Exec.start_settings.map(start => "{start.env[0].value} {start.env[1].value[11..16]}").join(", ")
+}
+
+fn run_once() { expect run_command("once").exit_code == 0 }
+
+// Lets the runner see its jobs for the first time, and then leaves the machine off for a while.
+fn go_down_for(downtime: Duration) {
+  run_once()
+  move_clock(downtime)
+}
+
+test "after downtime, each job catches up as it declares" {
+  with_jobs(job("each") + job("last", missed: "latest") + job("soon", max_late: "10m"), () => {
+    script("each")
+    script("last", takes: 500ms, code: 3)
+    go_down_for(210m)
+    expect starts() == ""
+
+    result = run_command("once")
+    expect result.exit_code == 0
+    expect result.stderr == """
+      each: started 2027-03-01T10:00:00Z
+      last: started 2027-03-01T12:00:00Z, combining 2 times from 2027-03-01T10:00:00Z to 2027-03-01T11:00:00Z
+      soon: skipped 3 times from 2027-03-01T10:00:00Z to 2027-03-01T12:00:00Z (too late)
+      last: failed 2027-03-01T12:00:00Z (exit code 3)
+      each: completed 2027-03-01T10:00:00Z
+      each: started 2027-03-01T11:00:00Z
+      each: completed 2027-03-01T11:00:00Z
+      each: started 2027-03-01T12:00:00Z
+      each: completed 2027-03-01T12:00:00Z
+
+      """
+
+    run_once()
+    expect starts() == "each 10:00, last 12:00, each 11:00, each 12:00"
+  })
+}
+
+test "setting the clock back doesn't make a finished run due again" {
+  with_jobs(job("mail", repeat: "safe"), () => {
+    script("mail")
+    go_down_for(130m)
+    for change in [-3h, 1h, 1h, 1h] { go_down_for(change) }
+    go_down_for(1h)
+    expect starts() == "mail 10:00, mail 11:00"
+    run_once()
+    expect starts() == "mail 10:00, mail 11:00, mail 12:00"
+  })
+}
+
+test "once returns even if a job takes longer than its period" {
+  with_jobs(job("slow", "* * * * *"), () => {
+    script("slow", takes: 70s)
+    go_down_for(150s)
+    run_once()
+    expect starts() == "slow 09:01, slow 09:02"
+  })
+}
+
+test "a new calendar applies from when the runner sees it" {
+  with_jobs(job("mail"), () => {
+    script("mail")
+    go_down_for(130m)
+    write_file(jobs_file, job("mail", "*/20 * * * *"))
+    go_down_for(15m)
+    run_once()
+    expect starts() == "mail 10:00, mail 11:00, mail 11:20"
   })
 }

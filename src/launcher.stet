@@ -1,0 +1,47 @@
+// Starts a job's command, and says what its exit status means.
+import exec
+import net
+import ./account { Ending, Outcome }
+import ./calendar
+import ./jobs { Job }
+
+// How long a command has to clean up, between SIGTERM and SIGKILL.
+const grace = 10s
+
+pub const stop_options = exec.StopOptions { grace }
+
+// The command's processes are tracked as a tree, which is killed if the runner dies. The tree holds
+// a copy of `runner_lock`, so that no new runner can start until all of them are gone.
+pub fn start(job: Job, due: Moment, runner_lock: net.Conn) -> exec.StartResult {
+  options = exec.Start {
+    output: :inherit,
+    error: :inherit,
+    extra_fds: [runner_lock.id()],
+    input_permit: exec.any_input(),  // This is for the lock. Standard input is /dev/null.
+    group: :tree(0s),
+    ends_group: :after(grace),
+    overrides: exec.any_environment(),
+    env: [
+      exec.Variable { name: "CATCHUP_JOB", value: job.name },
+      exec.Variable { name: "CATCHUP_DUE", value: calendar.show(due) },
+    ],
+  }
+
+  exec.start("/bin/sh -c -- {exec.any_argument(job.command)}", options)
+}
+
+pub fn ending(due: Moment, status: exec.ExitStatus) -> Ending {
+  (outcome, detail): (Outcome, Text) = match status {
+    :exited(0) => (:completed, "")
+    :exited(code) => (:failed, "exit code {code}")
+    :killed(signal) => (:failed, "killed by signal {signal}")
+    :timed_out => (:failed, "timed out")
+    :needs_terminal => (:failed, "it needed a terminal")
+    :not_runnable => (:failed, "couldn't start: /bin/sh isn't a program")
+    :failed(cause) => (:failed, "couldn't start: {cause}")
+    :canceled => (:unknown, "stopped with the runner")
+    :too_large => panic("a job's output isn't collected")
+  }
+
+  Ending { due, outcome, detail }
+}
