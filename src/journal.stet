@@ -1,9 +1,10 @@
 // The file that remembers every event. Each line is a checksum and a record in JSON, and is synced
 // before the next is added, so a crash can tear only the last one.
 import crc
+import error
 import io
 import json { Json }
-import ./account { Account, Event }
+import ./account { Account, Ending, Event }
 
 pub data Record { at: Moment, job: Text, event: Event }
 
@@ -60,6 +61,49 @@ fn Replay.read_on(edit self, file: io.File, visit: fn(Record)) {
     if not @add(record, line.size + 1) { fail damage }
     visit(record)
   }
+}
+
+// Long enough for a reader to let go of the runner's lock, or for a killed runner's commands to
+// die.
+const lock_wait = 2s
+
+// A runner holds this lock for as long as it lives. It's on the folder, because someone might
+// delete a lock file that looked stale.
+pub fn lock_for_runner(folder: Path) -> io.Lock {
+  io.make_private_folders(folder)
+  io.lock("{folder}/", lock_wait) catch io.Error { reason: :busy, .. } {
+    fail error.other("another runner, or a job that it started, is using {folder.display()}")
+  }
+}
+
+// Returns none if a runner is alive. Otherwise none can start until the result is dropped.
+pub fn keep_runners_out(folder: Path) -> io.Lock? {
+  io.lock("{folder}/", 0s, shared: true) catch io.Error { reason: :busy, .. } { return none }
+}
+
+pub data Snapshot { accounts: Map<Text, Account>, is_runner_alive: Bool }
+
+// Passes each event to `visit` with its job's name, and changes nothing. If no runner is alive, a
+// run that has no result is ended as unknown, just as the next runner will record it.
+pub fn read(folder: Path, visit: fn(Str, Event)) -> Snapshot {
+  file = io.open("{folder}/journal") catch io.Error { reason: :missing, .. } {
+    return Snapshot { accounts: Map(), is_runner_alive: false }
+  }
+
+  // This keeps writers out, so no run can start or end between the two looks that follow.
+  file.lock(shared: true)
+  is_runner_alive = keep_runners_out(folder) is none
+  var replay = Replay {}
+  replay.read_on(file, record => visit(record.job, record.event))
+  var snapshot = Snapshot { accounts: take replay.accounts, is_runner_alive }
+  if is_runner_alive { return snapshot }
+
+  for name, edit job in snapshot.accounts {
+    crash: Event = :ended(Ending.of_crash(job.through))
+    if job.apply(crash) { visit(name, crash) }
+  }
+
+  snapshot
 }
 
 // The journal, open for adding. Other processes may add to it too, between this one's turns.

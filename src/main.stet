@@ -4,6 +4,7 @@ import io
 import settings
 import system
 import ./jobs { Job }
+import ./journal
 import ./reports
 import ./runner
 
@@ -15,8 +16,10 @@ data Options {
 }
 
 type Command =
-  | once   // catch up on what is due now, and exit
-  | check  // check the jobs file, and show when each job is next due
+  | once                 // catch up on what is due now, and exit
+  | history(job: Text?)  // show what became of each due time
+  | unknown              // list the runs whose outcome is unknown
+  | check                // check the jobs file, and show when each job is next due
 
 Options is cli.Cli {
   jobs as "--jobs FILE", state as "--state FOLDER", command as "COMMAND"
@@ -39,6 +42,8 @@ fn Options.state_folder(self) -> Path {
 fn perform(options: Options) {
   match options.command {
     :once => runner.run_once(options.state_folder(), jobs.read(options.jobs_file()))
+    :history(job) => io.write_stdout(reports.history(options.state_folder(), job))
+    :unknown => io.write_stdout(reports.unknown(journal.read(options.state_folder(), (_, _) => {})))
     :check => io.write_stdout(reports.next_due(jobs.read(options.jobs_file()), Clock.now()))
   }
 }

@@ -1,6 +1,8 @@
 // These tests run the real main on a simulated machine, which starts on 2027-03-01 at 09:00 UTC.
 import exec { Script }
-import server/scenarios { CommandResult, move_clock, run_command, write_file }
+import server/scenarios {
+  CommandResult, move_clock, power_loss, run_command, start_command, wait, write_file,
+}
 
 with scenarios
 
@@ -137,5 +139,71 @@ test "a new calendar applies from when the runner sees it" {
     go_down_for(15m)
     run_once()
     expect starts() == "mail 10:00, mail 11:00, mail 11:20"
+  })
+}
+
+test "history accounts for every due time" {
+  with_jobs(job("last", missed: "latest", max_late: "3h") + job("stuck") + "timeout = 1m", () => {
+    script("last")
+    script("stuck", takes: 24h)
+    expect output_of("history") == "JOB  OUTCOME  TIMES  DUE  DETAIL\n"
+    go_down_for(90m)
+    run_once()
+    move_clock(1h)
+    write_file(jobs_file, job("last", missed: "latest", max_late: "3h"))
+    move_clock(4h)
+    go_down_for(24h)
+
+    expect output_of("history") == """
+      JOB    OUTCOME    TIMES  DUE                                         DETAIL
+      last   completed  1      2027-03-01T10:00:00Z
+      stuck  failed     1      2027-03-01T10:00:00Z                        timed out
+      last   skipped    2      2027-03-01T11:00:00Z..2027-03-01T12:00:00Z  too late
+      stuck  skipped    5      2027-03-01T11:00:00Z..2027-03-01T15:00:00Z  the job was removed
+      last   combined   2      2027-03-01T13:00:00Z..2027-03-01T14:00:00Z  into 2027-03-01T15:00:00Z
+      last   completed  1      2027-03-01T15:00:00Z
+
+      """
+    expect output_of("history stuck").lines().size == 3
+    expect run_command("history typo")
+      == CommandResult { exit_code: 1, stderr: "catchup: no runner has seen a job named typo\n" }
+  })
+}
+
+// Cuts the power while each job's 10:00 run is going.
+fn crash_during(names: [Str]) {
+  for name in names { script(name, takes: 1m) }
+  go_down_for(90m)
+  _ = start_command("once")
+  wait(10s)
+  expect output_of("unknown") == "" and output_of("history").count(" running ") == names.size
+  power_loss()
+}
+
+test "after a crash, a safe run is retried and an unsafe one is listed" {
+  with_jobs(job("sync", repeat: "safe") + job("bill"), () => {
+    crash_during(["sync", "bill"])
+    expect output_of("unknown") == "sync 2027-03-01T10:00:00Z\nbill 2027-03-01T10:00:00Z\n"
+
+    run_once()
+    expect starts() == "sync 10:00, bill 10:00, sync 10:00"
+    expect output_of("unknown") == "bill 2027-03-01T10:00:00Z\n"
+    expect output_of("history") == """
+      JOB   OUTCOME    TIMES  DUE                   DETAIL
+      bill  unknown    1      2027-03-01T10:00:00Z  the runner died
+      sync  completed  1      2027-03-01T10:00:00Z  attempt 2
+
+      """
+  })
+}
+
+test "changing a job's repeat after a crash doesn't get it retried" {
+  (before, after) = each(("safe", "unsafe"), ("unsafe", "safe"))
+  with_jobs(job("bill", repeat: before), () => {
+    crash_during(["bill"])
+    write_file(jobs_file, job("bill", repeat: after))
+    go_down_for(1h)
+    run_once()
+    expect starts() == "bill 10:00, bill 11:00"
   })
 }

@@ -1,7 +1,10 @@
 // What the commands that only look print.
+import error
 import unicode
-import ./calendar { Era, Timeline, show }
+import ./calendar { Era, Span, Timeline, show }
+import ./history { Fate, History, Row }
 import ./jobs { Job }
+import ./journal { Snapshot }
 
 fn format_table(headings: [Text], take rows: List<List<Text>>) -> Text {
   rows.insert(0, copy headings)
@@ -20,4 +23,38 @@ pub fn next_due(declared: Map<Text, Job>, now: Moment) -> Text {
   }
 
   format_table(["JOB", "NEXT DUE"], rows)
+}
+
+// Lists what became of the due times of one job, or of all of them.
+pub fn history(folder: Path, only_job: Str?) -> Text {
+  var past = History.new()
+  snapshot = journal.read(folder, (job, event) => {
+    if only_job is none or only_job == job { past.add(job, event) }
+  })
+
+  if only_job is some(name) and not snapshot.accounts.has(name) {
+    fail error.other("no runner has seen a job named {name}")
+  }
+
+  rows = past.rows_in_order().map(history_cells)
+  format_table(["JOB", "OUTCOME", "TIMES", "DUE", "DETAIL"], rows)
+}
+
+fn history_cells(row: Row) -> List<Text> {
+  Span { first, last, count } = row.span
+  due = if count == 1 { show(first) } else { "{show(first)}..{show(last)}" }
+  var details = List<Text>()
+  if not row.detail.is_empty() { details.push(row.detail) }
+  if row.attempts > 1 { details.push("attempt {row.attempts}") }
+  [row.job, row.fate.name, "{count}", due, details.join(", ")]
+}
+
+// Has a line for each run whose outcome is unknown, and nothing else, so a script can test it.
+pub fn unknown(snapshot: Snapshot) -> Text {
+  var lines = ""
+  for name, job in snapshot.accounts {
+    for due in job.unknown { lines.add("{name} {show(due)}\n") }
+  }
+
+  lines
 }

@@ -13,9 +13,6 @@ import ./journal { Journal }
 import ./launcher
 import ./planner
 
-// Long enough for a reader to let go of the lock, or for a killed runner's commands to die.
-const lock_wait = 2s
-
 type Runner {
   lock: net.Conn,  // a copy of the lock on the state folder
   journal: Journal,
@@ -27,7 +24,7 @@ type Runner {
 
 // Deals with every due time that has come, and returns when those runs have ended.
 pub fn run_once(folder: Path, declared: Map<Text, Job>) {
-  lock = lock_folder(folder)
+  lock = journal.lock_for_runner(folder)
   var runner = Runner.new(folder, lock)
   runner.record_crashed_runs()
   runner.adopt(declared)
@@ -39,14 +36,6 @@ pub fn run_once(folder: Path, declared: Map<Text, Job>) {
     if runner.commands.is_empty() { return }
     runner.commands.wait()
     runner.record_exits()
-  }
-}
-
-// The lock is on the folder, because someone might delete a lock file that looked stale.
-fn lock_folder(folder: Path) -> io.Lock {
-  io.make_private_folders(folder)
-  io.lock("{folder}/", lock_wait) catch io.Error { reason: :busy, .. } {
-    fail error.other("another runner, or a job that it started, is using {folder.display()}")
   }
 }
 
