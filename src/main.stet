@@ -3,9 +3,11 @@ import cli
 import io
 import settings
 import system
+import time
 import ./jobs { Job }
 import ./journal
 import ./reports
+import ./resolution
 import ./runner
 
 // Runs periodic jobs, and catches up on those that were missed.
@@ -16,10 +18,11 @@ data Options {
 }
 
 type Command =
-  | once                 // catch up on what is due now, and exit
+  | once  // catch up on what is due now, and exit
   | history(job: Text?)  // show what became of each due time
-  | unknown              // list the runs whose outcome is unknown
-  | check                // check the jobs file, and show when each job is next due
+  | unknown  // list the runs whose outcome is unknown
+  | resolve(job: Text, due: time.Timestamp, outcome: resolution.Verdict)  // settle an unknown run
+  | check  // check the jobs file, and show when each job is next due
 
 Options is cli.Cli {
   jobs as "--jobs FILE", state as "--state FOLDER", command as "COMMAND"
@@ -44,6 +47,8 @@ fn perform(options: Options) {
     :once => runner.run_once(options.state_folder(), jobs.read(options.jobs_file()))
     :history(job) => io.write_stdout(reports.history(options.state_folder(), job))
     :unknown => io.write_stdout(reports.unknown(journal.read(options.state_folder(), (_, _) => {})))
+    :resolve(job, due, verdict) =>
+      resolution.resolve(options.state_folder(), job, due.moment(), verdict)
     :check => io.write_stdout(reports.next_due(jobs.read(options.jobs_file()), Clock.now()))
   }
 }

@@ -1,7 +1,8 @@
 // These tests run the real main on a simulated machine, which starts on 2027-03-01 at 09:00 UTC.
 import exec { Script }
 import server/scenarios {
-  CommandResult, move_clock, power_loss, run_command, start_command, wait, write_file,
+  CommandResult, check_concurrent, move_clock, power_loss, run_command, start_command, wait,
+  write_file,
 }
 
 with scenarios
@@ -205,5 +206,45 @@ test "changing a job's repeat after a crash doesn't get it retried" {
     go_down_for(1h)
     run_once()
     expect starts() == "bill 10:00, bill 11:00"
+  })
+}
+
+const resolve_bill = "resolve bill 2027-03-01T10:00:00Z"
+
+test "an unknown run is resolved once, whether or not a runner has seen the crash" {
+  has_restarted = each(false, true)
+  with_jobs(job("bill"), () => {
+    crash_during(["bill"])
+    if has_restarted { run_once() }
+    expect run_command("{resolve_bill} unknown").exit_code == 2
+    expect run_command("resolve bill 2027-03-01T11:00:00Z failed").exit_code == 1
+    expect run_command("{resolve_bill} completed") == CommandResult {}
+    expect run_command("{resolve_bill} failed") == CommandResult {
+      exit_code: 1,
+      stderr: "catchup: \"bill\" has no unknown run that was due at 2027-03-01T10:00:00Z\n",
+    }
+
+    expect output_of("unknown") == ""
+    expect output_of("history")
+      .contains("bill  completed  1      2027-03-01T10:00:00Z  resolved by hand")
+  })
+}
+
+test "a run that's still going can't be resolved" {
+  with_jobs(job("bill"), () => {
+    script("bill", takes: 1m)
+    go_down_for(90m)
+    runner = start_command("once")
+    wait(10s)
+    expect run_command("{resolve_bill} failed").exit_code == 1
+    expect runner.wait_for_exit(1m) == 0
+    expect output_of("history").contains("bill  completed")
+  })
+}
+
+test "of two people who resolve a run at once, only one succeeds" {
+  with_jobs(job("bill"), () => {
+    crash_during(["bill"])
+    check_concurrent("{resolve_bill} completed", "{resolve_bill} failed", reads: ["history"])
   })
 }
