@@ -30,8 +30,11 @@ pub fn start(job: Job, due: Moment, runner_lock: net.Conn) -> exec.StartResult {
   exec.start("/bin/sh -c -- {exec.any_argument(job.command)}", options)
 }
 
-pub fn ending(due: Moment, status: exec.ExitStatus) -> Ending {
+// At a shutdown, the system may signal a command before the runner does. That's an interruption
+// too, and not the job's own failure.
+pub fn ending(due: Moment, status: exec.ExitStatus, is_stopping: Bool) -> Ending {
   (outcome, detail): (Outcome, Text) = match status {
+    :killed(_) if is_stopping => (:unknown, "stopped with the runner")
     :exited(0) => (:completed, "")
     :exited(code) => (:failed, "exit code {code}")
     :killed(signal) => (:failed, "killed by signal {signal}")

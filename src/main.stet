@@ -18,6 +18,7 @@ data Options {
 }
 
 type Command =
+  | run  // keep running jobs as they fall due
   | once  // catch up on what is due now, and exit
   | history(job: Text?)  // show what became of each due time
   | unknown  // list the runs whose outcome is unknown
@@ -42,9 +43,15 @@ fn Options.state_folder(self) -> Path {
     else fail settings.invalid("HOME", "it isn't set, so pass --state")
 }
 
+fn run_jobs(options: Options, mode: runner.Mode) {
+  stopped_by = runner.run(options.state_folder(), options.jobs_file(), mode)
+  if stopped_by is some(signal) { Signals.exit_with_signal(signal) }
+}
+
 fn perform(options: Options) {
   match options.command {
-    :once => runner.run_once(options.state_folder(), jobs.read(options.jobs_file()))
+    :run => run_jobs(options, :keep_running)
+    :once => run_jobs(options, :once)
     :history(job) => io.write_stdout(reports.history(options.state_folder(), job))
     :unknown => io.write_stdout(reports.unknown(journal.read(options.state_folder(), (_, _) => {})))
     :resolve(job, due, verdict) =>

@@ -248,3 +248,83 @@ test "of two people who resolve a run at once, only one succeeds" {
     check_concurrent("{resolve_bill} completed", "{resolve_bill} failed", reads: ["history"])
   })
 }
+
+test "a runner starts jobs on time, and catches up when the machine wakes" {
+  with_jobs(job("poll", "*/2 * * * *", missed: "latest"), () => {
+    script("poll")
+    _ = start_command("run")
+    wait(119s)
+    expect starts() == ""
+    wait(2s)
+    expect starts() == "poll 09:02"
+    wait(2m)
+    move_clock(1h)
+    wait(6s)
+    expect starts() == "poll 09:02, poll 09:04, poll 10:04"
+
+    move_clock(-1h)
+    wait(5m)
+    expect starts() == "poll 09:02, poll 09:04, poll 10:04"
+  })
+}
+
+test "a slow job doesn't run beside itself, or hold up another" {
+  with_jobs(job("slow", "* * * * *", missed: "latest") + job("quick", "* * * * *"), () => {
+    script("slow", takes: 150s)
+    script("quick")
+    _ = start_command("run")
+    wait(220s)
+    expect starts() == "slow 09:01, quick 09:01, quick 09:02, quick 09:03, slow 09:03"
+  })
+}
+
+test "SIGTERM stops a job, and leaves its outcome unknown" {
+  with_jobs(job("bill"), () => {
+    Exec.register("/bin/sh", Script { steps: [:sleep(1h)], ignores_signals: each(false, true) })
+    go_down_for(90m)
+    runner = start_command(each("run", "once"))
+    wait(10s)
+    runner.signal(:term)
+    expect runner.wait_for_exit(11s) == 143
+    expect output_of("history")
+      .contains("unknown  1      2027-03-01T10:00:00Z  stopped with the runner")
+  })
+}
+
+test "SIGHUP reloads the jobs file if it's valid, and lets a running job finish" {
+  with_jobs(job("old", "* * * * *"), () => {
+    script("old", takes: 30s)
+    script("new")
+    runner = start_command("run")
+    wait(10s)
+    write_file(jobs_file, "oops")
+    runner.signal(:hup)
+    wait(60s)
+    expect runner.stderr().contains("keeping the old jobs: {jobs_file}:1: expected")
+
+    write_file(jobs_file, job("new", "* * * * *"))
+    runner.signal(:hup)
+    wait(60s)
+    expect starts() == "old 09:01, new 09:02"
+    expect output_of("history").count("completed") == 2
+  })
+}
+
+test "a second runner is refused, and a run can be resolved beside the first" {
+  with_jobs(job("bill", "0,35 * * * *"), () => {
+    script("bill", takes: 1m)
+    go_down_for(55m)
+    _ = start_command("run")
+    wait(10s)
+    power_loss()
+
+    _ = start_command("run")
+    wait(1s)
+    second = run_command("once")
+    expect second.exit_code == 1 and second.stderr.contains("another runner")
+    expect run_command("resolve bill 2027-03-01T09:35:00Z failed") == CommandResult {}
+    wait(7m)
+    expect starts() == "bill 09:35, bill 10:00"
+    expect output_of("unknown") == ""
+  })
+}

@@ -1,17 +1,27 @@
 // Carries out the planner's decisions. Each is saved in the journal before anything is done about
 // it, and different jobs run side by side.
 import children { Children }
+import clock
 import error
 import exec
 import io
 import net
+import sockets
 import system
+import tasks
+import unix
 import ./account { Account, Ending, Event }
 import ./calendar { Timeline, show }
 import ./jobs { Job }
 import ./journal { Journal }
 import ./launcher
 import ./planner
+
+// A sleep doesn't notice a suspend or a change of the clock, so the clock is read this often.
+const clock_check_interval = 5s
+
+// The jobs are looked at this often even if none is due, since the clock may have gone back.
+const longest_sleep = 1m
 
 type Runner {
   lock: net.Conn,  // a copy of the lock on the state folder
@@ -22,20 +32,84 @@ type Runner {
   commands: Children<Text>,
 }
 
-// Deals with every due time that has come, and returns when those runs have ended.
-pub fn run_once(folder: Path, declared: Map<Text, Job>) {
-  lock = journal.lock_for_runner(folder)
-  var runner = Runner.new(folder, lock)
-  runner.record_crashed_runs()
-  runner.adopt(declared)
+// With `:once`, the runner deals with the due times that have already come, and then exits.
+pub type Mode = once | keep_running
 
-  // Later due times are left for next time, or a job that overruns would keep this going forever.
-  until = Clock.now()
+// Returns the signal that stopped it, if one did.
+pub fn run(folder: Path, jobs_file: Path, mode: Mode) -> unix.SignalKind? {
+  declared = jobs.read(jobs_file)
+  lock = journal.lock_for_runner(folder)
+  sockets.receive_signals([:term, :int, :hup], signals => {
+    var runner = Runner.new(folder, lock)
+    runner.record_crashed_runs()
+    runner.adopt(declared)
+    runner.serve(jobs_file, mode, signals) catch e {
+      runner.commands.stop_all()
+      fail e
+    }
+  })
+}
+
+fn Runner.serve(
+  edit self,
+  jobs_file: Path,
+  mode: Mode,
+  signals: sockets.SignalQueue,
+) -> unix.SignalKind? {
+  // If `once` took on later due times, a job that overruns its period would never let it exit.
+  began = Clock.now()
   loop {
-    runner.start_due_jobs(until)
-    if runner.commands.is_empty() { return }
-    runner.commands.wait()
-    runner.record_exits()
+    @start_due_jobs(if mode == :once { began } else { Clock.now() })
+    if mode == :once and @commands.is_empty() { return none }
+
+    alarm = if mode == :once { none } else { @next_due() }
+    (_, _, signal) = tasks.race(
+      () => @commands.wait(),
+      () => sleep_until(alarm),
+      () => signals.next(longest_sleep),
+    )
+    if signal is some(:term | :int) {
+      @stop_commands()
+      return signal
+    }
+
+    @record_exits(is_stopping: false)
+    if signal is some(:hup) { @reload(jobs_file) }
+  }
+}
+
+// A running job is left out, since it's looked at again when it exits.
+fn Runner.next_due(self) -> Moment? {
+  @timelines
+    .filter_map((name, timeline) => {
+      job = @journal.account(name)
+      if job.is_running() { none } else { timeline.next(job.through) }
+    })
+    .min()
+}
+
+fn sleep_until(alarm: Moment?) {
+  match alarm {
+    some(due) => _ = clock.sleep_until(due, clock_check_interval)
+    none => _ = tasks.sleep(forever)
+  }
+}
+
+fn Runner.reload(edit self, jobs_file: Path) {
+  declared = jobs.read(jobs_file) catch e {
+    Log.line("keeping the old jobs: {e}")
+    return
+  }
+
+  @adopt(declared)
+  Log.line("reloaded the jobs file")
+}
+
+fn Runner.stop_commands(edit self) {
+  for name in @timelines.keys() { @commands.stop(name) }
+  while not @commands.is_empty() {
+    @commands.wait()
+    @record_exits(is_stopping: true)
   }
 }
 
@@ -96,10 +170,13 @@ fn Runner.launch(edit self, name: Str, due: Moment) {
   }
 }
 
-fn Runner.record_exits(edit self) {
+fn Runner.record_exits(edit self, is_stopping: Bool) {
   while @commands.next() is some(news) {
     :exited(name, result) = news else panic("a job's streams aren't piped")
-    @record(name, :ended(launcher.ending(@journal.account(name).through, result.status)))
+    @record(
+      name,
+      :ended(launcher.ending(@journal.account(name).through, result.status, is_stopping)),
+    )
   }
 }
 
