@@ -20,6 +20,7 @@ data Options {
 type Command =
   | run  // keep running jobs as they fall due
   | once  // catch up on what is due now, and exit
+  | status  // show what each job is doing
   | history(job: Text?)  // show what became of each due time
   | unknown  // list the runs whose outcome is unknown
   | resolve(job: Text, due: time.Timestamp, outcome: resolution.Verdict)  // settle an unknown run
@@ -43,6 +44,10 @@ fn Options.state_folder(self) -> Path {
     else fail settings.invalid("HOME", "it isn't set, so pass --state")
 }
 
+fn Options.snapshot(self) -> journal.Snapshot {
+  journal.read(@state_folder(), (_, _) => {})
+}
+
 fn run_jobs(options: Options, mode: runner.Mode) {
   stopped_by = runner.run(options.state_folder(), options.jobs_file(), mode)
   if stopped_by is some(signal) { Signals.exit_with_signal(signal) }
@@ -52,8 +57,9 @@ fn perform(options: Options) {
   match options.command {
     :run => run_jobs(options, :keep_running)
     :once => run_jobs(options, :once)
+    :status => io.write_stdout(reports.status(options.snapshot(), Clock.now()))
     :history(job) => io.write_stdout(reports.history(options.state_folder(), job))
-    :unknown => io.write_stdout(reports.unknown(journal.read(options.state_folder(), (_, _) => {})))
+    :unknown => io.write_stdout(reports.unknown(options.snapshot()))
     :resolve(job, due, verdict) =>
       resolution.resolve(options.state_folder(), job, due.moment(), verdict)
     :check => io.write_stdout(reports.next_due(jobs.read(options.jobs_file()), Clock.now()))

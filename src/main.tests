@@ -328,3 +328,46 @@ test "a second runner is refused, and a run can be resolved beside the first" {
     expect output_of("unknown") == ""
   })
 }
+
+test "status shows what's running, overdue and unknown" {
+  with_jobs(job("bill") + job("gone", "@daily"), () => {
+    script("bill", takes: 1m)
+    go_down_for(210m)
+    write_file(jobs_file, job("bill"))
+    _ = start_command("run")
+    wait(10s)
+    expect output_of("status") == """
+      A runner is active.
+      JOB   STATE    OVERDUE  UNKNOWN  NEXT DUE
+      bill  running  2        0        2027-03-01T13:00:00Z
+      gone  removed  0        0        -
+
+      """
+
+    power_loss()
+    expect output_of("status").starts_with("No runner is active.")
+    expect output_of("status").contains("bill  idle     2        1 ")
+  })
+}
+
+test "a job that's quiet after a wrong clock says so, and starts afresh under a new name" {
+  with_jobs(job("mail", missed: "latest"), () => {
+    Exec.register("/bin/sh", Script {})
+    runner = start_command("run")
+    wait(1s)
+    move_clock(24h * 366)
+    wait(10s)
+    move_clock(-24h * 366)
+    wait(5m)
+
+    warning = "mail: the clock has gone back, so nothing is due until after 2028-03-01T09:00:00Z\n"
+    expect runner.stderr().count(warning) == 1
+    expect output_of("status").ends_with(warning)
+
+    write_file(jobs_file, job("mail2", "* * * * *"))
+    runner.signal(:hup)
+    wait(1m)
+    expect starts() == "mail 09:00, mail2 09:06"
+    expect not output_of("status").contains(warning)
+  })
+}

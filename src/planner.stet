@@ -19,6 +19,12 @@ fn is_same(recorded: Calendar?, declared: Calendar?) -> Bool {
   "{a.cron}" == "{b.cron}" and a.zone == b.zone
 }
 
+// Says why a job is quiet, if the clock has gone back by more than a time server's usual nudge.
+pub fn clock_warning(job: Account, now: Moment) -> Text? {
+  if job.reached() - now <= 1m or job.eras.last()?.calendar is none { return none }
+  "the clock has gone back, so nothing is due until after {calendar.show(job.reached())}"
+}
+
 // Returns the next step, or none if there's nothing to do yet. Only the due times up to `until`
 // are looked at, and their lateness is measured at `now`. A job that's been removed has no policy.
 pub fn next_event(

@@ -1,10 +1,12 @@
 // What the commands that only look print.
 import error
 import unicode
+import ./account { Account }
 import ./calendar { Era, Span, Timeline, show }
 import ./history { Fate, History, Row }
 import ./jobs { Job }
 import ./journal { Snapshot }
+import ./planner
 
 fn format_table(headings: [Text], take rows: List<List<Text>>) -> Text {
   rows.insert(0, copy headings)
@@ -57,4 +59,25 @@ pub fn unknown(snapshot: Snapshot) -> Text {
   }
 
   lines
+}
+
+// Shows the jobs as a runner last saw them. An overdue time has come, but hasn't been dealt with.
+pub fn status(snapshot: Snapshot, now: Moment) -> Text {
+  var rows = List<List<Text>>(), warnings = ""
+  for name, job in snapshot.accounts {
+    timeline = Timeline.load(job.eras)
+    overdue = timeline.span(job.through, now)?.count else 0
+    next = timeline.next(max(now, job.through))
+    rows.push([name, activity(job), "{overdue}", "{job.unknown.size}", show_if_any(next)])
+    if planner.clock_warning(job, now) is some(warning) { warnings.add("{name}: {warning}\n") }
+  }
+
+  heading = if snapshot.is_runner_alive { "A runner is active." } else { "No runner is active." }
+  listing = format_table(["JOB", "STATE", "OVERDUE", "UNKNOWN", "NEXT DUE"], rows)
+  "{heading}\n{listing}{warnings}"
+}
+
+fn activity(job: Account) -> Str {
+  if job.is_running() { return "running" }
+  if job.eras.last()?.calendar is none { "removed" } else { "idle" }
 }

@@ -30,6 +30,7 @@ type Runner {
   // This covers removed jobs too, since their last due times have to be accounted for.
   timelines: Map<Text, Timeline> = Map(),
   commands: Children<Text>,
+  warned_of_clock: Set<Text> = Set(),
 }
 
 // With `:once`, the runner deals with the due times that have already come, and then exits.
@@ -59,6 +60,7 @@ fn Runner.serve(
   // If `once` took on later due times, a job that overruns its period would never let it exit.
   began = Clock.now()
   loop {
+    @warn_of_clock()
     @start_due_jobs(if mode == :once { began } else { Clock.now() })
     if mode == :once and @commands.is_empty() { return none }
 
@@ -75,6 +77,17 @@ fn Runner.serve(
 
     @record_exits(is_stopping: false)
     if signal is some(:hup) { @reload(jobs_file) }
+  }
+}
+
+// Warns once for each time that a job finds the clock set back.
+fn Runner.warn_of_clock(edit self) {
+  now = Clock.now()
+  for name, job in @journal.accounts() {
+    match planner.clock_warning(job, now) {
+      some(warning) => if @warned_of_clock.add(name) { log(name, warning) }
+      none => @warned_of_clock.swap_remove(name)
+    }
   }
 }
 
@@ -149,7 +162,7 @@ fn Runner.start_due_jobs(edit self, until: Moment) {
     while @next_event(name, until) is some(event) {
       // It's refused only if someone has just resolved the run that was to be retried.
       if not @journal.append(name, event) { continue }
-      log(name, event)
+      log(name, describe(event))
       if event is :started(run) { @launch(name, run.due) }
     }
   }
@@ -182,13 +195,11 @@ fn Runner.record_exits(edit self, is_stopping: Bool) {
 
 // It logs first, so that a run's result can still be found if the disk fails.
 fn Runner.record(edit self, name: Str, event: Event) {
-  log(name, event)
+  log(name, describe(event))
   if not @journal.append(name, event) { fail error.other("the journal was changed while in use") }
 }
 
-fn log(name: Str, event: Event) {
-  Log.line("{system.unquoted_line("{name}: {describe(event)}")}")
-}
+fn log(name: Str, message: Str) { Log.line("{system.unquoted_line("{name}: {message}")}") }
 
 fn describe(event: Event) -> Text {
   match event {
