@@ -1,9 +1,12 @@
 // These tests run the real main on a simulated machine, which starts on 2027-03-01 at 09:00 UTC.
 import exec { Script }
+import tasks
 import server/scenarios {
-  CommandResult, check_concurrent, move_clock, power_loss, run_command, start_command, wait,
-  write_file,
+  CommandResult, check_concurrent, move_clock, power_loss, run_command, set_disk_fault,
+  start_command, wait, write_file,
 }
+
+import ./samples { at }
 
 with scenarios
 
@@ -369,5 +372,66 @@ test "a job that's quiet after a wrong clock says so, and starts afresh under a 
     wait(1m)
     expect starts() == "mail 09:00, mail2 09:06"
     expect not output_of("status").contains(warning)
+  })
+}
+
+// Returns the outcome of each of a job's due times, as `history` prints them.
+fn outcomes(name: Str) -> List<Text> {
+  output_of("history {name}").lines()[1..].flat_map(line => {
+    cells = line.words().list()
+    List.filled(cells[2].to_int() else panic("TIMES is a number"), copy cells[1])
+  })
+}
+
+test "whatever fails, each due time is accounted for once, and nothing unsafe is repeated" {
+  set_time_limit(300s)
+  twice_a_year = "0 10,11 1 3 *"
+  declared = job("bill", twice_a_year)
+    + job("sync", twice_a_year, missed: "latest", repeat: "safe")
+    + job("soon", twice_a_year, max_late: "1s")
+  with_jobs(declared, () => {
+    Exec.register("/bin/sh", Script { steps: [:sleep(1s)] })
+    go_down_for(150m)
+    _ = simulate(() => run_command("once"))
+
+    // Twice, since a simulation may cut the power again after the first.
+    move_clock(at("23:00") - Clock.now())
+    _ = run_command("once")
+    run_once()
+
+    // A run can fail here because the simulation also breaks child processes.
+    bills = outcomes("bill")
+    expect bills.size == 2
+    for index, outcome in bills {
+      times_started = starts().count("bill {10 + index}:00")
+      expect times_started <= 1
+      expect outcome is "unknown" | "failed" or (outcome == "completed" and times_started == 1)
+    }
+
+    expect outcomes("sync") is ["combined", "completed" | "failed"]
+    expect outcomes("soon") == ["skipped", "skipped"]
+    expect not starts().contains("sync 10:00") and not starts().contains("soon")
+  })
+}
+
+test "two runners at once start each run once" {
+  with_jobs(job("bill"), () => {
+    script("bill")
+    go_down_for(150m)
+    _ = simulate(only: [], () => tasks.map_index(2, _ => run_command("once")))
+    expect starts() == "bill 10:00, bill 11:00"
+    expect outcomes("bill") == ["completed", "completed"]
+  })
+}
+
+test "with a full disk, nothing starts" {
+  with_jobs(job("bill"), () => {
+    script("bill")
+    go_down_for(90m)
+    set_disk_fault(each(:full, :error))
+    expect run_command("once").exit_code == 1 and starts() == ""
+    set_disk_fault(:ok)
+    run_once()
+    expect starts() == "bill 10:00"
   })
 }
