@@ -17,6 +17,7 @@ pub fn start(job: Job, due: Moment, runner_lock: net.Conn) -> exec.StartResult {
     output: :inherit,
     error: :inherit,
     extra_fds: [runner_lock.id()],
+    first_extra_fd: 100,             // Scripts have their own uses for the low numbers.
     input_permit: exec.any_input(),  // This is for the lock. Standard input is /dev/null.
     group: :tree(0s),
     ends_group: :after(grace),

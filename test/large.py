@@ -1,0 +1,53 @@
+#!/usr/bin/env python3
+"""Runs the commands on a long downtime, a long journal, a long backlog and many jobs."""
+import sys
+import time
+
+sys.dont_write_bytecode = True
+from helpers import DAY, history, record, run, set_up, set_up_daily, stamp
+
+
+def test_clock_that_began_in_1970():
+    set_up({"poll": dict(command="true", missed="latest", max_late="1h")}, "* * * * *", since=0)
+    before = int(time.time()) // 60
+    run("once")
+    after = int(time.time()) // 60
+    rows = history("poll")
+    assert [outcome for outcome, _ in rows[-2:]] == ["combined", "completed"], rows
+    assert before <= sum(count for _, count in rows) <= after
+
+
+def test_year_of_runs_every_minute():
+    minutes = 365 * 1440
+    since = (int(time.time()) - 366 * DAY) // 60 * 60
+    set_up({"poll": dict(command="true", missed="latest")}, "* * * * *", since)
+    with open("state/journal", "a") as journal:
+        for minute in range(1, minutes + 1):
+            due = stamp(since + minute * 60)
+            journal.write(record("poll", {"started": {"due": due, "repeat": "unsafe"}}))
+            journal.write(record("poll", {"ended": {"due": due, "outcome": "completed"}}))
+    run("once")
+    assert "idle" in run("status") and run("unknown") == ""
+    assert history("poll").count(("completed", 1)) == minutes + 1
+
+
+def test_long_backlog():
+    due = set_up_daily({"report": dict(command="echo $CATCHUP_DUE")}, days_missed=1000)
+    assert run("once").splitlines() == due
+
+
+def test_many_jobs():
+    names = [f"job{number}" for number in range(300)]
+    set_up_daily({name: dict(command="echo $CATCHUP_JOB") for name in names}, days_missed=2)
+    assert sorted(run("once").splitlines()) == sorted(names * 2)
+
+
+for test in [
+    test_clock_that_began_in_1970,
+    test_year_of_runs_every_minute,
+    test_long_backlog,
+    test_many_jobs,
+]:
+    began = time.monotonic()
+    test()
+    print(f"{test.__name__}: {time.monotonic() - began:.1f} s")

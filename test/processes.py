@@ -1,0 +1,74 @@
+#!/usr/bin/env python3
+"""Tests the runner with real commands, signals and locks."""
+import os
+import pathlib
+import signal
+import subprocess
+import sys
+import time
+
+sys.dont_write_bytecode = True
+from helpers import COMMAND, history, run, set_up_daily
+
+
+def wait_for_line(name):
+    path, deadline = pathlib.Path(name), time.monotonic() + 30
+    while not (path.exists() and path.read_text().endswith("\n")):
+        assert time.monotonic() < deadline, f"{name} wasn't written"
+        time.sleep(0.02)
+    return path.read_text().strip()
+
+
+def stop_runner_with(signal_number, once_written):
+    runner = subprocess.Popen(COMMAND + ["run"])
+    try:
+        lines = [wait_for_line(name) for name in once_written]
+        runner.send_signal(signal_number)
+        assert runner.wait(30) == -signal_number
+        return lines
+    finally:
+        runner.kill()
+
+
+def test_outcomes():
+    os.environ["GREETING"] = "hello"
+    due = set_up_daily({
+        "greet": dict(command='echo "$GREETING $CATCHUP_JOB $CATCHUP_DUE"'),
+        "absent": dict(command="no-such-program", missed="latest"),
+        "stuck": dict(command="sleep 60", timeout="200ms", max_late="1d"),
+    }, days_missed=3)
+    assert run("once").splitlines() == [f"hello greet {moment}" for moment in due]
+    assert run("once") == ""
+    assert history("greet") == [("completed", 1)] * 3
+    assert history("absent") == [("combined", 2), ("failed", 1)]
+    assert history("stuck") == [("skipped", 2), ("failed", 1)]
+
+
+def test_killed_runner():
+    # The first attempt leaves a process in another session. The retry fails if that's still alive.
+    retried = ("if [ -e pid ]; then ! kill -0 $(cat pid); "
+               "else setsid sleep 60 & echo $! > pid; wait; fi")
+    [due] = set_up_daily({
+        "bill": dict(command="echo charged >> charges; sleep 60"),
+        "sync": dict(command=retried, repeat="safe"),
+    }, days_missed=1)
+    stop_runner_with(signal.SIGKILL, once_written=["charges", "pid"])
+    run("once")
+    assert wait_for_line("charges") == "charged"
+    assert history("sync") == [("completed", 1)]
+    assert run("unknown") == f"bill {due}\n"
+    run("resolve", "bill", due, "completed")
+    assert run("unknown") == ""
+
+
+def test_sigterm():
+    command = "trap 'echo yes > cleaned; exit 0' TERM; echo > ready; sleep 60 & wait"
+    set_up_daily({"bill": dict(command=command)}, days_missed=1)
+    stop_runner_with(signal.SIGTERM, once_written=["ready"])
+    assert wait_for_line("cleaned") == "yes"
+    assert history("bill") == [("unknown", 1)]
+
+
+test_outcomes()
+test_killed_runner()
+test_sigterm()
