@@ -44,6 +44,74 @@ pub type Account {
   pub readonly phase: Phase = :settled,
   // The due times whose outcome is unknown, oldest first.
   pub readonly unknown: List<Moment> = [],
+  // Every event that the account has accepted, in order.
+  accepted: ProofOnly<List<Event>> = proof_only([]),
+}
+  // These are the rules that users rely on, for any two events however far apart.
+  claim every later in 0..@accepted.size {
+    every earlier in 0..later { may_follow(@accepted[earlier], @accepted[later]) }
+  }
+
+  // The rest say what the fields remember of those events.
+  claim every event in @accepted { is_remembered(event, @through, @phase, @unknown) }
+  claim every due in @unknown {
+    due < @through or (due == @through and @phase is not :running(_))
+  }
+
+// Returns the first and last due times that an event skips, combines or starts.
+spec fn covered(event: Event) -> (Moment, Moment)? {
+  match event {
+    :skipped(skip) => (skip.span.first, skip.span.last)
+    :started(run) => (if run.combined is some(span) { span.first } else { run.due }, run.due)
+    :scheduled(_) | :ended(_) | :resolved(_) => none
+  }
+}
+
+// Returns the due time that an event says has completed or failed.
+spec fn finished(event: Event) -> Moment? {
+  if event is :ended(ending) | :resolved(ending) and ending.outcome != :unknown {
+    ending.due
+  } else {
+    none
+  }
+}
+
+spec fn is_safe_repeat(earlier: Event, later: Event) -> Bool {
+  earlier is :started(first)
+    and later is :started(again)
+    and first.repeat == :safe
+    and again == Run { due: first.due, repeat: :safe, combined: none }
+}
+
+spec fn may_follow(earlier: Event, later: Event) -> Bool {
+  // No due time is covered twice, except by repeating a run that's safe to repeat.
+  is_counted_once = if covered(earlier) is some((_, last)) and covered(later) is some((first, _)) {
+    last < first or is_safe_repeat(earlier, later)
+  } else {
+    true
+  }
+
+  // A finished run is never due again, and never gets a second result.
+  stays_finished = if finished(earlier) is some(done) {
+    finished(later) != done and (covered(later) is not some((first, _)) or done < first)
+  } else {
+    true
+  }
+
+  is_counted_once and stays_finished
+}
+
+spec fn is_remembered(event: Event, through: Moment, phase: Phase, unknown: [Moment]) -> Bool {
+  may_be_repeated = phase is :may_retry | :running(:safe)
+  match event {
+    :scheduled(_) => true
+    :skipped(skip) => skip.span.last < through or (skip.span.last == through and phase == :settled)
+    :started(run) =>
+      run.due < through or (run.due == through and (run.repeat == :safe or not may_be_repeated))
+    :ended(ending) | :resolved(ending) => ending.outcome == :unknown
+      or (not unknown.has(ending.due)
+        and (ending.due < through or (ending.due == through and phase == :settled)))
+  }
 }
 
 pub fn Account.new() -> Account { Account {} }
@@ -69,7 +137,27 @@ fn Account.is_fair_retry(self, run: Run) -> Bool {
 
 // Returns false, and changes nothing, if the account doesn't accept the event.
 pub fn Account.apply(edit self, event: Event) -> Bool {
+  claim result == (old self).accepts(event)
+  claim if result { @accepted == old @accepted + [event] } else { identical(self, old self) }
+  claim if result and covered(event) is some((_, last)) {
+    @through == last
+  } else {
+    @through == old @through
+  }
+
+  // An unknown run is listed, and stays listed until it's retried or resolved.
+  claim if result and event is :ended(ending) and ending.outcome == :unknown {
+    @unknown.has(ending.due)
+  }
+
+  claim every due in old @unknown {
+    @unknown.has(due)
+      or (event is :started(run) and run.due == due)
+      or (event is :resolved(ending) and ending.due == due)
+  }
+
   if not @accepts(event) { return false }
+  @accepted = proof_only(@accepted + [event])
   match event {
     :scheduled(era) => @eras.push(era)
     :skipped(skip) => {

@@ -39,6 +39,7 @@ type Period { from: Moment, until: Moment?, cron: Cron, zone: Zone }
 
 fn Period.next(self, after: Moment) -> Moment? {
   due = try @cron.next(@zone, max(after, @from))
+  if due <= after { panic("a cron schedule's next time is always later") }
   if @until is some(end) and due > end { none } else { due }
 }
 
@@ -63,6 +64,8 @@ pub fn Timeline.load(eras: [Era]) -> Timeline {
 
 // Returns the first due time that's later than `after`.
 pub fn Timeline.next(self, after: Moment) -> Moment? {
+  claim if result is some(due) { due > after }
+
   for period in @periods {
     if period.next(after) is some(due) { return due }
   }
@@ -70,8 +73,17 @@ pub fn Timeline.next(self, after: Moment) -> Moment? {
   none
 }
 
+pub spec fn Timeline.is_due_by(self, after: Moment, until: Moment) -> Bool {
+  @next(after) is some(due) and due <= until
+}
+
 // Returns the due times that are later than `after`, and no later than `until`.
 pub fn Timeline.span(self, after: Moment, until: Moment) -> Span? {
+  claim (result is not none) == @is_due_by(after, until)
+  claim if result is some(span) {
+    @next(after) == span.first and span.last <= until and not @is_due_by(span.last, until)
+  }
+
   first = try @next(after)
   if first > until { return none }
 

@@ -124,6 +124,15 @@ pub fn Journal.account(self, job: Str) -> read Account { @replay.accounts.get(jo
 // Returns true once the event is on the disk, or false if the job's account refuses it. After a
 // failure, the accounts may be ahead of the disk, so this Journal mustn't be used again.
 pub fn Journal.append(edit self, job: Str, event: Event) -> Bool {
+  // An event counts as saved only if its account took it, and it was then written and synced.
+  claim if succeeds and result {
+    (last Account.apply(_, applied) returned true and identical(applied, event))
+      and io.Appender.add returned _
+  }
+
+  claim after io.Appender.add(_, _) returned _ { io.Appender.sync called }
+  claim if succeeds { io.Appender.sync never failed }
+
   var turn = @take_turn()
   record = Record { at: Clock.now(), job, event }
   line = encode(record)

@@ -1,14 +1,25 @@
 // catchup [--jobs FILE] [--state FOLDER] COMMAND
 import cli
+import exec
 import io
 import settings
 import system
 import time
 import ./jobs { Job }
 import ./journal
+import ./launcher
 import ./reports
 import ./resolution
 import ./runner
+
+// No command starts unless the journal has just saved the intent to run it.
+claim before launcher.start(_, due, _) {
+  last journal.Journal.append(_, _, event) returned true
+    and event is :started(run)
+    and run.due == due
+}
+
+claim never uses exec.start except [launcher.start]
 
 // Runs periodic jobs, and catches up on those that were missed.
 data Options {

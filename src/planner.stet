@@ -1,7 +1,7 @@
 // Decides what to do next about one job: skip, combine, run or retry. It's given the time, and
 // only proposes events, which the job's account still has to accept.
 import ./account { Account, Event, Run, Skip }
-import ./calendar { Calendar, Era, Timeline }
+import ./calendar { Calendar, Era, Span, Timeline }
 import ./jobs { Policy }
 
 // The gap between one Moment and the next.
@@ -36,6 +36,40 @@ pub fn next_event(
 ) -> Event? {
   require until <= now
 
+  // The account accepts every step, and there's one whenever an idle job has a due time waiting.
+  claim if result is some(event) { job.accepts(event) }
+  claim if result is none {
+    job.is_running() or not timeline.is_due_by(job.through, until)
+  }
+
+  // A step begins with the first due time that hasn't been dealt with, unless it's a retry.
+  claim if result is some(:skipped(skip)) { timeline.next(job.through) == skip.span.first }
+  claim if result is some(:started(run)) and run.due != job.through {
+    timeline.next(job.through) == run.first_due()
+  }
+
+  // No due time falls between a run and the times that it combines.
+  claim if result is some(:started(run)) and run.combined is some(span) {
+    timeline.next(span.last) == run.due
+  }
+
+  // Nothing runs early or too late, and nothing is skipped while it could still be useful.
+  claim if result is some(:started(run)) {
+    policy is some(rules)
+      and run.due <= now
+      and now - run.due <= rules.max_late
+      and run.repeat == rules.repeat
+  }
+
+  claim if result is some(:skipped(skip)) and policy is some(rules) {
+    now - skip.span.last > rules.max_late
+  }
+
+  // `all` combines nothing, and `latest` runs only the latest due time.
+  claim if result is some(:started(run)) and policy is some(rules) {
+    if rules.missed == :all { run.combined is none } else { not timeline.is_due_by(run.due, until) }
+  }
+
   if job.is_running() { return none }
   rules = policy
     else return :skipped(Skip { span: try timeline.span(job.through, until), reason: :removed })
@@ -50,14 +84,14 @@ pub fn next_event(
 
   first = try timeline.next(job.through)
   if first > until { return none }
-  match rules.missed {
-    :all => :started(Run { due: first, repeat: rules.repeat })
-    :latest => {
-      due = (try timeline.span(job.through, until)).last
-      combined = timeline.span(job.through, due - instant)
-      :started(Run { due, repeat: rules.repeat, combined })
-    }
+
+  var due = first, combined: Span? = none
+  while rules.missed == :latest and timeline.next(due) is some(newer) and newer <= until {
+    combined = Span { first, last: due, count: (combined?.count else 0) + 1 }
+    due = newer
   }
+
+  :started(Run { due, repeat: rules.repeat, combined })
 }
 
 // A job that only wants its latest due time has no use for a retry once a newer one has come.
