@@ -29,8 +29,14 @@ type Key = command | calendar | zone | missed | max_late | repeat | timeout
 type Entry { key: Key, value: Text, line_number: Int }
 type Section { name: Text, line_number: Int, entries: List<Entry> = [] }
 
+pub spec fn is_by_name(jobs: Map<Text, Job>) -> Bool {
+  every name, job in jobs { job.name == name }
+}
+
 // Returns the jobs by name, in the file's order.
 pub fn read(file: Path) -> Map<Text, Job> {
+  claim if succeeds { is_by_name(result) }
+
   text = io.read_text(file) catch e { fail Unreadable { message: "{e.unquoted()}" } }
   parse(text) catch e {
     fail Unreadable { message: "{file.display()}:{e.line_number}: {e.message}" }
@@ -38,6 +44,8 @@ pub fn read(file: Path) -> Map<Text, Job> {
 }
 
 fn parse(text: Str) -> Map<Text, Job> {
+  claim if succeeds { is_by_name(result) }
+
   var jobs = Map<Text, Job>()
   for section in split_sections(text) {
     if jobs.has(section.name) {

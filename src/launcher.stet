@@ -13,6 +13,8 @@ pub const stop_options = exec.StopOptions { grace }
 // The command's processes are tracked as a tree, which is killed if the runner dies. The tree holds
 // a copy of `runner_lock`, so that no new runner can start until all of them are gone.
 pub fn start(job: Job, due: Moment, runner_lock: net.Conn) -> exec.StartResult {
+  claim exec.start.calls.size == 1
+
   options = exec.Start {
     output: :inherit,
     error: :inherit,

@@ -12,11 +12,19 @@ import ./reports
 import ./resolution
 import ./runner
 
-// No command starts unless the journal has just saved the intent to run it.
-claim before launcher.start(_, due, _) {
-  last journal.Journal.append(_, _, event) returned true
+// No command starts unless the journal has just saved the intent to run it: under that job's name,
+// for that due time, and marked as safe to repeat only if the job is.
+claim before launcher.start(job, due, _) {
+  last journal.Journal.append(_, name, event) returned true
+    and name == job.name
     and event is :started(run)
     and run.due == due
+    and run.repeat == job.policy.repeat
+}
+
+// An intent is good for one start, since each earlier start has been followed by a newer event.
+claim before launcher.start(_, _, _) {
+  after launcher.start(_, _, _) returned _ { journal.Journal.append called }
 }
 
 claim never uses exec.start except [launcher.start]

@@ -32,6 +32,7 @@ type Runner {
   commands: Children<Text>,
   warned_of_clock: Set<Text> = Set(),
 }
+  claim jobs.is_by_name(@declared)
 
 // With `:once`, the runner deals with the due times that have already come, and then exits.
 pub type Mode = once | keep_running
@@ -145,6 +146,8 @@ fn Runner.record_crashed_runs(edit self) {
 
 // Puts a jobs file in force.
 fn Runner.adopt(edit self, take declared: Map<Text, Job>) {
+  proved require jobs.is_by_name(declared)
+
   var names = Set.of(declared.keys())
   names.extend(@journal.accounts().keys())
   for name in names {
