@@ -52,6 +52,8 @@ pub type Account {
     every earlier in 0..later { may_follow(@accepted[earlier], @accepted[later]) }
   }
 
+  claim calendar.is_in_order(@eras)
+
   // The rest say what the fields remember of those events.
   claim every event in @accepted { is_remembered(event, @through, @phase, @unknown) }
   claim every due in @unknown {

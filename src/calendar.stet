@@ -34,21 +34,115 @@ pub fn load_zone(name: Str) -> Zone {
     else fail UnknownZone { name }
 }
 
+// The gap between one Moment and the next.
+pub const instant = 1us
+
 // An era with its zone's rules loaded. `until` is none for the latest era.
 type Period { from: Moment, until: Moment?, cron: Cron, zone: Zone }
 
+spec fn Period.contains(self, moment: Moment) -> Bool {
+  @from < moment and (@until is not some(end) or moment <= end)
+}
+
+// A schedule fires at a moment if that's its next time from the instant before.
+spec fn Period.fires_at(self, moment: Moment) -> Bool {
+  @cron.next(@zone, moment - instant) == moment
+}
+
+spec fn Period.is_due(self, moment: Moment) -> Bool { @contains(moment) and @fires_at(moment) }
+
+// Whether the cron library's answer is the first moment later than `after` at which it fires.
+spec fn Period.is_cron_right(self, after: Moment) -> Bool {
+  answer = @cron.next(@zone, after)
+  (answer is not some(due) or (after < due and @fires_at(due))) and every moment: Moment {
+    if after < moment and @fires_at(moment) { answer is some(due) and due <= moment }
+  }
+}
+
+// This is all that the proofs suppose of the cron library. It's only tested.
+spec fn Period.has_sound_cron(self) -> Bool {
+  every after: Moment { after < @from or @is_cron_right(after) }
+}
+
 fn Period.next(self, after: Moment) -> Moment? {
+  claim if result is some(due) { due > after }
+  claim if result is some(due) and @has_sound_cron() { @is_due(due) }
+  claim every moment: Moment {
+    if @has_sound_cron() and after < moment and @is_due(moment) {
+      result is some(due) and due <= moment
+    }
+  }
+
+  prove if @has_sound_cron() { @is_cron_right(max(after, @from)) }
   due = try @cron.next(@zone, max(after, @from))
   if due <= after { panic("a cron schedule's next time is always later") }
   if @until is some(end) and due > end { none } else { due }
 }
 
 pub type Timeline { periods: List<Period> }
+  claim are_apart(@periods)
 
-// The eras have to be in order.
+spec fn are_apart(periods: [Period]) -> Bool {
+  every later in 0..periods.size {
+    every earlier in 0..later {
+      periods[earlier].until is some(end) and end <= periods[later].from
+    }
+  }
+}
+
+pub spec fn Timeline.is_due(self, moment: Moment) -> Bool {
+  any period in @periods { period.is_due(moment) }
+}
+
+pub spec fn Timeline.has_sound_crons(self) -> Bool {
+  every period in @periods { period.has_sound_cron() }
+}
+
+pub spec fn is_in_order(eras: [Era]) -> Bool {
+  every later in 0..eras.size {
+    every earlier in 0..later { eras[earlier].from <= eras[later].from }
+  }
+}
+
+// Whether this is the period in which the era at `index` was in force.
+spec fn is_period_of(period: Period, eras: [Era], index: Int) -> Bool {
+  eras.get(index) is some(era)
+    and era.calendar is some(calendar)
+    and period.from == era.from
+    and period.until == eras.get(index + 1)?.from
+    and identical(period.cron, calendar.cron)
+}
+
 pub fn Timeline.load(eras: [Era]) -> Timeline {
+  proved require is_in_order(eras)
+
+  // There's a period for each era that has a calendar, and there are no others.
+  claim if succeeds {
+    every index, era in eras {
+      era.calendar is none or any period in result.periods { is_period_of(period, eras, index) }
+    }
+  }
+
+  claim if succeeds {
+    every period in result.periods {
+      any index in 0..eras.size { is_period_of(period, eras, index) }
+    }
+  }
+
   var periods = List<Period>()
   for index, era in eras {
+    invariant every period in periods {
+      any done in 0..index { is_period_of(period, eras, done) }
+    }
+
+    invariant every done in 0..index {
+      eras[done].calendar is none or any period in periods { is_period_of(period, eras, done) }
+    }
+
+    invariant index == eras.size
+      or every period in periods { period.until is some(end) and end <= eras[index].from }
+    invariant are_apart(periods)
+
     calendar = era.calendar else continue
     until = eras.get(index + 1)?.from
     periods.push(Period {
@@ -65,12 +159,42 @@ pub fn Timeline.load(eras: [Era]) -> Timeline {
 // Returns the first due time that's later than `after`.
 pub fn Timeline.next(self, after: Moment) -> Moment? {
   claim if result is some(due) { due > after }
+  claim if result is some(due) and @has_sound_crons() { @is_due(due) }
+  claim every moment: Moment {
+    if @has_sound_crons() and after < moment and @is_due(moment) {
+      result is some(due) and due <= moment
+    }
+  }
 
   for period in @periods {
     if period.next(after) is some(due) { return due }
   }
 
   none
+}
+
+// Lists the due times that are later than `after`, and no later than `until`, oldest first.
+pub spec fn Timeline.due_times(self, after: Moment, until: Moment) -> [Moment] {
+  decreases until.micros() - after.micros()
+
+  if @next(after) is some(due) and due <= until { [due] + @due_times(due, until) } else { [] }
+}
+
+// That list has each of the calendars' times once, and nothing else.
+pub proof fn due_times_are_exact(timeline: Timeline, after: Moment, until: Moment, moment: Moment) {
+  require timeline.has_sound_crons(), every start: Moment { timeline.next(start) returns _ }
+  claim timeline.due_times(after, until).count_of(moment)
+    == if after < moment <= until and timeline.is_due(moment) { 1 } else { 0 }
+  decreases until.micros() - after.micros()
+
+  if timeline.next(after) is some(due) and due <= until {
+    due_times_are_exact(timeline, due, until, moment)
+  }
+}
+
+// Whether a span gives the first, the last and the number of these times.
+pub spec fn Span.sums_up(self, times: [Moment]) -> Bool {
+  times.first() == @first and times.last() == @last and times.size == @count
 }
 
 pub spec fn Timeline.is_due_by(self, after: Moment, until: Moment) -> Bool {
@@ -84,11 +208,16 @@ pub fn Timeline.span(self, after: Moment, until: Moment) -> Span? {
     @next(after) == span.first and span.last <= until and not @is_due_by(span.last, until)
   }
 
+  claim if result is some(span) { span.sums_up(@due_times(after, until)) }
+
   first = try @next(after)
   if first > until { return none }
 
   var last = first, count = 1
   while @next(last) is some(due) and due <= until {
+    invariant count + @due_times(last, until).size == @due_times(after, until).size
+    invariant ([last] + @due_times(last, until)).last() == @due_times(after, until).last()
+
     last = due
     count += 1
   }

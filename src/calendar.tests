@@ -45,3 +45,93 @@ test "a daily job is due once on the days that the clocks change" {
 test "a zone has to exist" { expect load_zone("Mars/Olympus") fails UnknownZone { .. } }
 
 expect show(at("09:00") + 1500ms) == "2027-03-01T09:00:01Z"
+
+test "each era's times are in its own zone" {
+  timeline = Timeline.load([
+    Era { from: at("00:00"), calendar: calendar_of("0 9 * * *", "Asia/Kolkata") },
+    Era { from: at("06:00"), calendar: calendar_of("0 9 * * *", "America/New_York") },
+  ])
+
+  expect timeline.span(at("00:00"), at("23:00"))
+    == Span { first: at("03:30"), last: at("14:00"), count: 2 }
+}
+
+// A daily schedule, and the same thing spelled out for the model.
+table Schedule | cron: Str        | follows_clock: Bool {
+  midnight     | "0 0 * * *"      | false
+  night        | "30 2 * * *"     | false
+  small_hours  | "0,45 1-3 * * *" | false
+  thirds       | "*/20 * * * *"   | true
+}
+
+table matches(schedule: Schedule, hour: Int, minute: Int) -> Bool {
+  :midnight    | 0     | 0             => true
+  :night       | 2     | 30            => true
+  :small_hours | 1..=3 | 0 or 45       => true
+  :thirds      | _     | 0 or 20 or 40 => true
+  _            | _     | _             => false
+}
+
+// Watches a wall clock minute by minute, and applies the rule in NOTES.md on daylight saving time.
+fn watch_clock(schedule: Schedule, rules: Zone, from: Moment, minutes: Int) -> List<Moment> {
+  var times = List<Moment>(), latest_shown = minute_shown(rules, from)
+  for step in 1..=minutes {
+    now = from + 1m * step
+    shown = minute_shown(rules, now)
+    first_new = if schedule.follows_clock { shown } else { latest_shown + 1 }
+    for minute in first_new..shown + 1 {
+      if matches(schedule, minute / 60 % 24, minute % 60) { times.push_unique(now) }
+    }
+
+    latest_shown = max(latest_shown, shown)
+  }
+
+  times
+}
+
+fn minute_shown(rules: Zone, now: Moment) -> Int {
+  (now.seconds() + rules.offset_at(now).seconds) / 60
+}
+
+// This is what `has_sound_cron` supposes, where it's likeliest to be false.
+// The changes are past ones, since governments revise those to come.
+test "wherever it's asked from, the next time is the one that a clock watcher sees" {
+  schedule = each(Schedule.all)
+  (zone_name, change) = each(
+    ("Europe/Berlin", "2025-03-30 01:00"),
+    ("Europe/Berlin", "2025-10-26 01:00"),
+    ("Australia/Lord_Howe", "2025-04-05 15:00"),  // It goes back by half an hour.
+    ("Australia/Lord_Howe", "2025-10-04 15:30"),
+    ("America/Havana", "2025-03-09 05:00"),  // It skips midnight, and later repeats it.
+    ("America/Havana", "2025-11-02 05:00"),
+    ("Pacific/Apia", "2011-12-30 10:00"),  // It skips a whole day.
+  )
+
+  rules = load_zone(zone_name)
+  expect rules.next_change(utc(change) - 24h) == utc(change)
+
+  from = utc(change) - 4h
+  expected = watch_clock(schedule, rules, from, 36 * 60)
+  timeline = Timeline.load([Era { from, calendar: calendar_of(schedule.cron, zone_name) }])
+  for minute in 5..=8 * 60 by 5 {
+    for nudge in [-instant, 0s, instant] {
+      after = from + 1m * minute + nudge
+      expect timeline.next(after) == expected.first_where(due => due > after)
+    }
+  }
+
+  expect timeline.span(from, from + 36h)?.count == expected.size
+}
+
+test "days of the month and of the week, up to a leap day" {
+  (cron, count) = each(
+    ("0 0 29 2 *", 1),
+    ("0 0 31 * *", 7),
+    ("0 0 L * *", 12),
+    ("0 0 * * mon", 52),
+    ("0 0 13 * fri", 63),  // Either will do: 52 Fridays and 12 thirteenths, of which one is both.
+  )
+
+  timeline = Timeline.load([era("09:00", cron)])
+  expect timeline.span(at("09:00"), utc("2028-02-29 00:00"))?.count == count
+}

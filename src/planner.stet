@@ -1,11 +1,8 @@
 // Decides what to do next about one job: skip, combine, run or retry. It's given the time, and
 // only proposes events, which the job's account still has to accept.
 import ./account { Account, Event, Run, Skip }
-import ./calendar { Calendar, Era, Span, Timeline }
+import ./calendar { Calendar, Era, Span, Timeline, instant }
 import ./jobs { Policy }
-
-// The gap between one Moment and the next.
-const instant = 1us
 
 // Returns the event that puts `declared` in force, or none if it already is. The old calendar keeps
 // the due times that have passed, so an edit neither invents missed runs nor loses any.
