@@ -192,9 +192,26 @@ pub proof fn due_times_are_exact(timeline: Timeline, after: Moment, until: Momen
   }
 }
 
-// Whether a span gives the first, the last and the number of these times.
-pub spec fn Span.sums_up(self, times: [Moment]) -> Bool {
-  times.first() == @first and times.last() == @last and times.size == @count
+// Whether the first `count` due times that are later than `after` end with `last`.
+pub spec fn Timeline.counts(self, after: Moment, last: Moment, count: Int) -> Bool {
+  opaque
+  times = @due_times(after, last)
+  times.size == count and times.last() == last
+}
+
+pub proof fn count_first(timeline: Timeline, after: Moment, first: Moment) {
+  require timeline.next(after) == first
+  claim timeline.counts(after, first, 1)
+}
+
+pub proof fn count_next(timeline: Timeline, after: Moment, last: Moment, count: Int, due: Moment) {
+  require timeline.counts(after, last, count), timeline.next(last) == due
+  claim timeline.counts(after, due, count + 1)
+  decreases count
+
+  if timeline.next(after) is some(first) and first < last {
+    count_next(timeline, first, last, count - 1, due)
+  }
 }
 
 pub spec fn Timeline.is_due_by(self, after: Moment, until: Moment) -> Bool {
@@ -208,15 +225,17 @@ pub fn Timeline.span(self, after: Moment, until: Moment) -> Span? {
     @next(after) == span.first and span.last <= until and not @is_due_by(span.last, until)
   }
 
-  claim if result is some(span) { span.sums_up(@due_times(after, until)) }
+  claim if result is some(span) { @counts(after, span.last, span.count) }
 
   first = try @next(after)
   if first > until { return none }
 
+  proof count_first(self, after, first)
   var last = first, count = 1
   while @next(last) is some(due) and due <= until {
-    invariant count + @due_times(last, until).size == @due_times(after, until).size
-    invariant ([last] + @due_times(last, until)).last() == @due_times(after, until).last()
+    invariant @counts(after, last, count)
+
+    proof count_next(self, after, last, count, due)
 
     last = due
     count += 1

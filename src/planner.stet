@@ -7,6 +7,14 @@ import ./jobs { Policy }
 // Returns the event that puts `declared` in force, or none if it already is. The old calendar keeps
 // the due times that have passed, so an edit neither invents missed runs nor loses any.
 pub fn calendar_change(job: Account, declared: Calendar?, now: Moment) -> Event? {
+  claim (result is none) == is_same(job.eras.last()?.calendar, declared)
+  claim if result is some(event) {
+    job.accepts(event)
+      and event is :scheduled(era)
+      and identical(era.calendar, declared)
+      and (era.from == now or (era.from > now and era.from == job.reached()))
+  }
+
   if is_same(job.eras.last()?.calendar, declared) { return none }
   :scheduled(Era { from: max(now, job.reached()), calendar: declared })
 }
@@ -34,7 +42,7 @@ pub fn next_event(
   require until <= now
 
   // The account accepts every step, and there's one whenever an idle job has a due time waiting.
-  claim if result is some(event) { job.accepts(event) }
+  claim if result is some(event) { job.accepts(event) and event is :skipped(_) | :started(_) }
   claim if result is none {
     job.is_running() or not timeline.is_due_by(job.through, until)
   }
@@ -48,6 +56,15 @@ pub fn next_event(
   // No due time falls between a run and the times that it combines.
   claim if result is some(:started(run)) and run.combined is some(span) {
     timeline.next(span.last) == run.due
+  }
+
+  // What's skipped or combined is counted exactly, and has come by `until`.
+  claim if result is some(:skipped(skip)) {
+    timeline.counts(job.through, skip.span.last, skip.span.count) and skip.span.last <= until
+  }
+
+  claim if result is some(:started(run)) and run.combined is some(span) {
+    timeline.counts(job.through, span.last, span.count)
   }
 
   // Nothing runs early or too late, and nothing is skipped while it could still be useful.
@@ -67,6 +84,13 @@ pub fn next_event(
     if rules.missed == :all { run.combined is none } else { not timeline.is_due_by(run.due, until) }
   }
 
+  // A safe run that a crash left unknown is retried while it's useful, unless a newer one will do.
+  claim if job.phase == :may_retry and policy is some(rules) and rules.repeat == :safe {
+    is_useful = job.through <= until and now - job.through <= rules.max_late
+    is_wanted = rules.missed == :all or not timeline.is_due_by(job.through, until)
+    (result is some(:started(run)) and run.due == job.through) == (is_useful and is_wanted)
+  }
+
   if job.is_running() { return none }
   rules = policy
     else return :skipped(Skip { span: try timeline.span(job.through, until), reason: :removed })
@@ -82,8 +106,14 @@ pub fn next_event(
   first = try timeline.next(job.through)
   if first > until { return none }
 
+  proof calendar.count_first(timeline, job.through, first)
   var due = first, combined: Span? = none
   while rules.missed == :latest and timeline.next(due) is some(newer) and newer <= until {
+    invariant timeline.counts(job.through, due, (combined?.count else 0) + 1)
+    invariant if combined is some(span) { timeline.counts(job.through, span.last, span.count) }
+
+    proof calendar.count_next(timeline, job.through, due, (combined?.count else 0) + 1, newer)
+
     combined = Span { first, last: due, count: (combined?.count else 0) + 1 }
     due = newer
   }
