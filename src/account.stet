@@ -52,9 +52,15 @@ pub type Account {
     every earlier in 0..later { may_follow(@accepted[earlier], @accepted[later]) }
   }
 
+  // A run has ended before the next one starts, and only the latest can be without an ending.
+  claim every later in 0..@accepted.size {
+    if @accepted[later] is :started(_) { not is_left_running(@accepted[..later]) }
+  }
+
   claim calendar.is_in_order(@eras)
 
   // The rest say what the fields remember of those events.
+  claim (@phase is :running(_)) == is_left_running(@accepted)
   claim every event in @accepted { is_remembered(event, @through, @phase, @unknown) }
   claim every due in @unknown {
     due < @through or (due == @through and @phase is not :running(_))
@@ -75,6 +81,16 @@ spec fn finished(event: Event) -> Moment? {
     ending.due
   } else {
     none
+  }
+}
+
+// Whether a run has started, and none has ended since.
+spec fn is_left_running(events: [Event]) -> Bool {
+  latest = events.last() else return false
+  match latest {
+    :started(_) => true
+    :ended(_) => false
+    :scheduled(_) | :skipped(_) | :resolved(_) => is_left_running(events[..events.size - 1])
   }
 }
 
@@ -147,6 +163,17 @@ pub fn Account.apply(edit self, event: Event) -> Bool {
     @through == old @through
   }
 
+  // An ending is for the run that's going, and a new calendar can't reach back over what's decided.
+  claim if event is :ended(ending) {
+    result == ((old self).is_running() and ending.due == @through)
+  }
+
+  claim if result and event is :scheduled(era) {
+    era.from >= @through and identical(@eras, old @eras + [era])
+  } else {
+    identical(@eras, old @eras)
+  }
+
   // An unknown run is listed, and stays listed until it's retried or resolved.
   claim if result and event is :ended(ending) and ending.outcome == :unknown {
     @unknown.has(ending.due)
@@ -156,6 +183,12 @@ pub fn Account.apply(edit self, event: Event) -> Bool {
     @unknown.has(due)
       or (event is :started(run) and run.due == due)
       or (event is :resolved(ending) and ending.due == due)
+  }
+
+  // Nothing else is ever listed.
+  claim every due in @unknown {
+    (old @unknown).has(due)
+      or (event is :ended(ending) and ending.due == due and ending.outcome == :unknown)
   }
 
   if not @accepts(event) { return false }

@@ -27,6 +27,15 @@ claim before launcher.start(_, _, _) {
   after launcher.start(_, _, _) returned _ { journal.Journal.append called }
 }
 
+// Only the planner decides that a due time is run, combined or skipped.
+claim before journal.Journal.append(_, name, event) {
+  if event is :started(_) | :skipped(_) {
+    last runner.Runner.next_event(_, asked, _) returned some(planned)
+      and asked == name
+      and identical(planned, event)
+  }
+}
+
 claim never uses exec.start except [launcher.start]
 
 // Runs periodic jobs, and catches up on those that were missed.

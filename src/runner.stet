@@ -172,6 +172,17 @@ fn Runner.start_due_jobs(edit self, until: Moment) {
 }
 
 fn Runner.next_event(self, name: Str, until: Moment) -> Event? {
+  // The planner is given this job's own account, timeline and policy, and a new clock reading.
+  claim before planner.next_event(job, timeline, policy, _, now) {
+    identical(job, @journal.account(name))
+      and identical(@timelines.get(name), some(timeline))
+      and policy == @declared.get(name)?.policy
+      and last Clock.now returned reading
+      and reading == now
+  }
+
+  claim last planner.next_event returned planned and identical(planned, result)
+
   now = Clock.now()
   timeline = @timelines.get(name) else panic("every adopted job has a timeline")
   policy = @declared.get(name)?.policy
