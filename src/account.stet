@@ -45,7 +45,7 @@ pub type Account {
   // The due times whose outcome is unknown, oldest first.
   pub readonly unknown: List<Moment> = [],
   // Every event that the account has accepted, in order.
-  accepted: ProofOnly<List<Event>> = proof_only([]),
+  pub readonly accepted: ProofOnly<List<Event>> = proof_only([]),
 }
   // These are the rules that users rely on, for any two events however far apart.
   claim every later in 0..@accepted.size {
@@ -54,13 +54,16 @@ pub type Account {
 
   // A run has ended before the next one starts, and only the latest can be without an ending.
   claim every later in 0..@accepted.size {
-    if @accepted[later] is :started(_) { not is_left_running(@accepted[..later]) }
+    if @accepted[later] is :started(_) { phase_after(@accepted[..later]) is not :running(_) }
   }
 
   claim calendar.is_in_order(@eras)
 
   // The rest say what the fields remember of those events.
-  claim (@phase is :running(_)) == is_left_running(@accepted)
+  claim identical(@eras, eras_in(@accepted))
+  claim @through == through_after(@accepted)
+  claim @phase == phase_after(@accepted)
+  claim @unknown == unknown_after(@accepted)
   claim every event in @accepted { is_remembered(event, @through, @phase, @unknown) }
   claim every due in @unknown {
     due < @through or (due == @through and @phase is not :running(_))
@@ -81,16 +84,6 @@ spec fn finished(event: Event) -> Moment? {
     ending.due
   } else {
     none
-  }
-}
-
-// Whether a run has started, and none has ended since.
-spec fn is_left_running(events: [Event]) -> Bool {
-  latest = events.last() else return false
-  match latest {
-    :started(_) => true
-    :ended(_) => false
-    :scheduled(_) | :skipped(_) | :resolved(_) => is_left_running(events[..events.size - 1])
   }
 }
 
@@ -130,6 +123,46 @@ spec fn is_remembered(event: Event, through: Moment, phase: Phase, unknown: [Mom
       or (not unknown.has(ending.due)
         and (ending.due < through or (ending.due == through and phase == :settled)))
   }
+}
+
+spec fn eras_in(events: [Event]) -> [Era] {
+  latest = events.last() else return []
+  eras_in(events[..events.size - 1]) + if latest is :scheduled(era) { [era] } else { [] }
+}
+
+spec fn through_after(events: [Event]) -> Moment {
+  latest = events.last() else return Moment.epoch()
+  if covered(latest) is some((_, last)) { last } else { through_after(events[..events.size - 1]) }
+}
+
+spec fn phase_after(events: [Event]) -> Phase {
+  latest = events.last() else return :settled
+  earlier = events[..events.size - 1]
+  match latest {
+    :started(run) => :running(run.repeat)
+    :ended(ending) if ending.outcome == :unknown and phase_after(earlier) == :running(:safe) =>
+      :may_retry
+    :resolved(ending) if ending.due != through_after(earlier) => phase_after(earlier)
+    :scheduled(_) => phase_after(earlier)
+    :skipped(_) | :ended(_) | :resolved(_) => :settled
+  }
+}
+
+spec fn unknown_after(events: [Event]) -> [Moment] {
+  latest = events.last() else return []
+  listed = unknown_after(events[..events.size - 1])
+  match latest {
+    :ended(ending) if ending.outcome == :unknown => listed + [ending.due]
+    :started(run) => listed.filter(due => due != run.due)
+    :resolved(ending) => listed.filter(due => due != ending.due)
+    :scheduled(_) | :skipped(_) | :ended(_) => listed
+  }
+}
+
+// So whoever replays the same events gets the same account.
+pub proof fn events_decide_all(a: Account, b: Account) {
+  require identical(a.accepted, b.accepted)
+  claim identical(a, b)
 }
 
 pub fn Account.new() -> Account { Account {} }
