@@ -10,6 +10,11 @@ import zone { Cron, Zone }
 // west would meet the same time of day again, and run its jobs twice.
 pub data Calendar { cron: Cron, zone: Text }
 
+pub fn is_same(recorded: Calendar?, declared: Calendar?) -> Bool {
+  (some(a), some(b)) = (recorded, declared) else return recorded is none and declared is none
+  "{a.cron}" == "{b.cron}" and a.zone == b.zone
+}
+
 // A calendar that gives the due times after `from`, up to and including the next era's `from`.
 // There's no calendar while the job is out of the jobs file.
 pub data Era { from: Moment, calendar: Calendar? }

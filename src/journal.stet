@@ -5,6 +5,7 @@ import error
 import io
 import json { Json }
 import ./account { Account, Ending, Event }
+import ./calendar
 
 pub data Record { at: Moment, job: Text, event: Event }
 
@@ -25,12 +26,44 @@ const no_account = Account.new()
 
 fn checksum(body: [u8]) -> Text { Int(crc.crc32(0, body)).hex(8) }
 
+// Returns the record's line, without its newline. Nothing is proved of a cron schedule's text, so
+// the line is read back first. One that read as something else would mislead every later runner.
 fn encode(record: Record) -> Text {
+  claim if succeeds {
+    decode(result) is some(read_back)
+      and read_back.job == record.job
+      and is_saved_form(read_back.event, record.event)
+  }
+
   body = json.encode(record)
-  "{checksum(body)} {body}\n"
+  line = "{checksum(body)} {body}"
+  if decode(line) is some(read_back) and is_same(read_back, record) { return line }
+  fail error.other("a record of {record.job} wouldn't read back")
+}
+
+// Whether two events are identical, except that cron schedules need only print alike.
+spec fn is_saved_form(saved: Event, event: Event) -> Bool {
+  if saved is :scheduled(a) and event is :scheduled(b) {
+    a.from == b.from and calendar.is_same(a.calendar, b.calendar)
+  } else {
+    identical(saved, event)
+  }
+}
+
+// Schedules have no `==`, so nor do records.
+fn is_same(first: Record, second: Record) -> Bool {
+  first.job == second.job and match (first.event, second.event) {
+    (:scheduled(a), :scheduled(b)) => a.from == b.from and calendar.is_same(a.calendar, b.calendar)
+    (:skipped(a), :skipped(b)) => a == b
+    (:started(a), :started(b)) => a == b
+    (:ended(a), :ended(b)) | (:resolved(a), :resolved(b)) => a == b
+    else => false
+  }
 }
 
 fn decode(line: [u8]) -> Record? {
+  // A record never looks like two lines, or like one that a power cut tore.
+  if line.has('\n') or line.has(0) { return none }
   (sum, some(body)) = line.cut(' ') else return none
   if sum != checksum(body).bytes { return none }
   json.decode_saved<Record>(body) catch _ { return none }
@@ -130,12 +163,21 @@ pub fn Journal.append(edit self, job: Str, event: Event) -> Bool {
       and io.Appender.add returned _
   }
 
+  // All that's written is one line, which reads back as this job's event.
+  claim io.Appender.add.calls.size <= 1
+  claim before io.Appender.add(_, written) {
+    written.last() == '\n'
+      and decode(written[..written.size - 1]) is some(read_back)
+      and read_back.job == job
+      and is_saved_form(read_back.event, event)
+  }
+
   claim after io.Appender.add(_, _) returned _ { io.Appender.sync called }
   claim if succeeds { io.Appender.sync never failed }
 
   var turn = @take_turn()
   record = Record { at: Clock.now(), job, event }
-  line = encode(record)
+  line = encode(record) + "\n"
   is_accepted = @replay.add(record, line.size)
   if is_accepted {
     turn.add(line)

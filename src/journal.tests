@@ -1,6 +1,8 @@
 import clock { FakeRandom }
 import system { FakeDisk }
-import ./samples { at, ended, started }
+import ./account { Run, Skip }
+import ./calendar { Era }
+import ./samples { at, calendar_of, ended, started, utc }
 
 with Fs, Disk, FileInfo, FileControl = FakeDisk.new(), Random = FakeRandom.new()
 
@@ -65,4 +67,49 @@ test "a writer notices that the journal was removed" {
   var journal = Journal.open("state")
   io.remove("state/journal")
   expect journal.append("mail", started("10:00", :unsafe)) fails Unusable(:shortened)
+}
+
+// Generated events have no calendars, so those have the next test.
+test "any event reads back from its line" (
+  now: Moment,
+  job: Text,
+  run: Run,
+  skip: Skip,
+  end: Ending,
+) {
+  era = Era { from: now, calendar: none }
+  event: Event = each(:started(run), :skipped(skip), :ended(end), :resolved(end), :scheduled(era))
+  read_back = decode(encode(Record { at: now, job, event })) else panic("it isn't a record")
+  expect read_back.at == now and read_back.job == job
+  expect json.encode(read_back.event) == json.encode(event)
+}
+
+// A field such as 0-59 matches what * does, but has other rules for weekdays and clock changes.
+test "a calendar has the same due times once it's been saved" {
+  time_of_day = each("* *", "*/1 2", "0-59 2", "30 0-23", "30 */1", "5/20 1-3,7", "*/7,3 2")
+  days = each(
+    "* * *",
+    "1-31 * mon",
+    "*/1 * mon",
+    "*/2 * 0-6",
+    "28 * 0-7",
+    "? * mon/2",
+    "L mar,OCT ?",
+    "* */3 5L",
+    "13 * 7#4",
+  )
+
+  written = calendar_of("{time_of_day} {days}", "Europe/Berlin")
+  event: Event = :scheduled(Era { from: at("09:00"), calendar: written })
+  line = encode(Record { at: at("09:00"), job: "mail", event })
+  some(Record { event: :scheduled(Era { calendar: some(saved), .. }), .. }) =
+    decode(line) else panic("it isn't a calendar")
+
+  rules = calendar.load_zone(saved.zone)
+  for change in [utc("2027-03-28 01:00"), utc("2027-10-31 01:00")] {
+    for hours in [-48, -1, 0, 1, 24, 48, 96] {
+      after = change + 1h * hours - 1m
+      expect saved.cron.next(rules, after) == written.cron.next(rules, after)
+    }
+  }
 }

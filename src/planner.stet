@@ -7,7 +7,7 @@ import ./jobs { Policy }
 // Returns the event that puts `declared` in force, or none if it already is. The old calendar keeps
 // the due times that have passed, so an edit neither invents missed runs nor loses any.
 pub fn calendar_change(job: Account, declared: Calendar?, now: Moment) -> Event? {
-  claim (result is none) == is_same(job.eras.last()?.calendar, declared)
+  claim (result is none) == calendar.is_same(job.eras.last()?.calendar, declared)
   claim if result is some(event) {
     job.accepts(event)
       and event is :scheduled(era)
@@ -15,13 +15,8 @@ pub fn calendar_change(job: Account, declared: Calendar?, now: Moment) -> Event?
       and (era.from == now or (era.from > now and era.from == job.reached()))
   }
 
-  if is_same(job.eras.last()?.calendar, declared) { return none }
+  if calendar.is_same(job.eras.last()?.calendar, declared) { return none }
   :scheduled(Era { from: max(now, job.reached()), calendar: declared })
-}
-
-fn is_same(recorded: Calendar?, declared: Calendar?) -> Bool {
-  (some(a), some(b)) = (recorded, declared) else return recorded is none and declared is none
-  "{a.cron}" == "{b.cron}" and a.zone == b.zone
 }
 
 // Says why a job is quiet, if the clock has gone back by more than a time server's usual nudge.
