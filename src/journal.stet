@@ -4,6 +4,7 @@ import crc
 import error
 import io
 import json { Json }
+import system
 import ./account { Account, Ending, Event }
 import ./calendar
 
@@ -69,30 +70,146 @@ fn decode(line: [u8]) -> Record? {
   json.decode_saved<Record>(body) catch _ { return none }
 }
 
-// What the lines so far add up to. `end` is where the last whole one ends.
-type Replay { accounts: Map<Text, Account> = Map(), end: Size = 0, line_count: Int = 0 }
+// Lists a job's events in some whole lines of a journal.
+spec fn events_in(text: [u8], job: Str) -> [Event] {
+  decreases text.size
 
-// Returns false if the job's account refuses the record.
-fn Replay.add(edit self, record: Record, line_size: Size) -> Bool {
-  if not @accounts.get_or_insert(record.job, Account.new()).apply(record.event) { return false }
-  @end += line_size
-  @line_count += 1
-  true
+  if text.is_empty() { return [] }
+  start = (text[..text.size - 1].find_last('\n') else -1) + 1
+  events_in(text[..start], job) + event_in(text[start..text.size - 1], job)
 }
 
-// Reads the lines that are new, and stops at a torn end. That's a last line with no newline, or
-// with the zeros that a power cut leaves. Any other bad line is an error, since it may have been
-// the only sign that a job has run.
+spec fn event_in(line: [u8], job: Str) -> [Event] {
+  if line.size <= 1 << 48 and decode(line) is some(record) and record.job == job {
+    [record.event]
+  } else {
+    []
+  }
+}
+
+spec fn is_whole(text: [u8]) -> Bool {
+  (text.is_empty() or text.last() == '\n') and not text.has(0)
+}
+
+// Whether this may be what a crash left of one line: it has no newline, or a power cut's zeros.
+spec fn is_torn(rest: [u8]) -> Bool {
+  rest.find('\n') is not some(newline) or (newline == rest.size - 1 and rest.has(0))
+}
+
+// What the lines so far add up to. `end` is where the last whole one ends.
+type Replay {
+  accounts: Map<Text, Account> = Map(),
+  end: Size = 0,
+  line_count: Int = 0,
+  text: ProofOnly<List<u8>> = proof_only([]),
+}
+  claim is_whole(@text) and @end == @text.size
+
+  // Each job's account has taken exactly the events that those lines have for it.
+  claim every job: Text {
+    identical(accepted_by(@accounts, job), events_in(@text, job))
+  }
+
+spec fn accepted_by(accounts: Map<Text, Account>, job: Str) -> [Event] {
+  if accounts.get(job) is some(found) { found.accepted } else { [] }
+}
+
+proof fn one_more_line(text: [u8], line: [u8], job: Str) {
+  require is_whole(text), not line.has('\n')
+  claim identical(events_in(text + line + ['\n'], job), events_in(text, job) + event_in(line, job))
+}
+
+// A job that has no records has an empty account.
+fn Replay.account(self, job: Str) -> read Account { @accounts.get(job) else no_account }
+
+// This is the only way that an account changes, for a writer as for a reader. It returns none if
+// the line isn't a record, or the job's account refuses it.
+fn Replay.add(edit self, line: [u8]) -> Record? {
+  claim @text == if result is none { old @text } else { old @text + line + ['\n'] }
+  claim result is none or identical(result, decode(line))
+
+  record = try decode(line)
+  if not @accounts.get_or_insert(record.job, Account.new()).apply(record.event) { return none }
+  prove every job: Text {
+    identical(events_in(@text + line + ['\n'], job), events_in(@text, job) + event_in(line, job))
+  } by {
+    one_more_line(@text, line, job)
+  }
+
+  @text = proof_only(@text + line + ['\n'])
+  @end += line.size + 1
+  @line_count += 1
+  record
+}
+
+// Reads the lines that are new, and stops at a torn end. Any other bad line is an error, since it
+// may have been the only sign that a job has run.
 fn Replay.read_on(edit self, file: io.File, visit: fn(Record)) {
+  claim never uses files except [files.read, visit]
+  claim every contents: List<u8> {
+    if succeeds and io.holds(file.name, contents) and (old @text).is_prefix_of(contents) {
+      @text.is_prefix_of(contents) and is_torn(contents[@end..])
+    }
+  }
+
   size = file.size()
-  var lines = file.reader(at: @end)
-  while lines.read_until('\n') is some(line) {
-    line_end = @end + line.size + 1
-    if line_end > size or (line_end == size and line.has(0)) { return }
-    damage = Unusable.damaged(@line_count + 1)
-    record = decode(line) else fail damage
-    if not @add(record, line.size + 1) { fail damage }
+  var input = file.reader(at: @end)
+  loop {
+    invariant input.name == file.name and input.end == system.no_limit and input.position() == @end
+    invariant every contents: List<u8> {
+      if io.holds(file.name, contents) and (old @text).is_prefix_of(contents) {
+        @text.is_prefix_of(contents) and size == contents.size
+      }
+    }
+
+    line_size = buffer_line(edit input) else return
+    line = input.buffered()[..line_size]
+    if @end + line_size + 1 == size and line.has(0) { return }
+    record = @add(line) else fail Unusable.damaged(@line_count + 1)
     visit(record)
+    input.skip(line_size + 1)
+  }
+}
+
+// The file holds a writer's lines, and perhaps a torn one. A reader that stops where `read_on` does
+// has the writer's accounts.
+pub proof fn restart_keeps_accounts(writer: Replay, reader: Replay, torn: [u8], job: Text) {
+  spec contents = writer.text + torn
+
+  require is_torn(torn), reader.text.is_prefix_of(contents), is_torn(contents[reader.end..])
+
+  claim identical(writer.account(job), reader.account(job))
+
+  prove writer.end == reader.end
+  prove writer.text == reader.text
+  account.events_decide_all(writer.account(job), reader.account(job))
+}
+
+// Returns the size of the next line, once it's buffered, or none if no newline is left. It's
+// written with `fill` because proofs can't see what `read_until` reads.
+fn buffer_line(edit input: io.Reader) -> Size? {
+  claim input.name == old input.name and input.end == old input.end
+  claim input.position() == (old input).position()
+  claim if succeeds and result is some(size) { input.buffered().find('\n') == size }
+  claim every contents: List<u8> {
+    if succeeds
+        and io.holds(input.name, contents)
+        and input.end == system.no_limit
+        and input.position() <= contents.size {
+      rest = contents[input.position()..]
+      input.buffered().is_prefix_of(rest) and (result is not none or not rest.has('\n'))
+    }
+  }
+
+  var wanted = 1
+  loop {
+    invariant input.name == old input.name and input.end == old input.end
+    invariant input.position() == (old input).position() and wanted >= 1
+
+    buffered_size = input.fill(wanted)
+    if input.buffered().find('\n') is some(size) { return size }
+    if buffered_size < wanted { return none }
+    wanted = 2 * buffered_size
   }
 }
 
@@ -151,15 +268,14 @@ pub fn Journal.open(folder: Path) -> Journal {
 
 pub fn Journal.accounts(self) -> read Map<Text, Account> { @replay.accounts }
 
-// A job that has no records has an empty account.
-pub fn Journal.account(self, job: Str) -> read Account { @replay.accounts.get(job) else no_account }
+pub fn Journal.account(self, job: Str) -> read Account { @replay.account(job) }
 
 // Returns true once the event is on the disk, or false if the job's account refuses it. After a
 // failure, the accounts may be ahead of the disk, so this Journal mustn't be used again.
 pub fn Journal.append(edit self, job: Str, event: Event) -> Bool {
   // An event counts as saved only if its account took it, and it was then written and synced.
   claim if succeeds and result {
-    (last Account.apply(_, applied) returned true and identical(applied, event))
+    (last Account.apply(_, applied) returned true and is_saved_form(applied, event))
       and io.Appender.add returned _
   }
 
@@ -172,15 +288,23 @@ pub fn Journal.append(edit self, job: Str, event: Event) -> Bool {
       and is_saved_form(read_back.event, event)
   }
 
+  // The accounts take a line exactly when the file does.
+  claim before io.Appender.add(_, written) {
+    last Replay.add(_, line) returned some(_) and written == line + ['\n']
+  }
+
+  claim if succeeds and not result {
+    io.Appender.add never called and last Replay.add returned none
+  }
+
   claim after io.Appender.add(_, _) returned _ { io.Appender.sync called }
   claim if succeeds { io.Appender.sync never failed }
 
   var turn = @take_turn()
-  record = Record { at: Clock.now(), job, event }
-  line = encode(record) + "\n"
-  is_accepted = @replay.add(record, line.size)
+  line = encode(Record { at: Clock.now(), job, event })
+  is_accepted = @replay.add(line) is not none
   if is_accepted {
-    turn.add(line)
+    turn.add(line + "\n")
     turn.sync()
   }
 
@@ -190,6 +314,16 @@ pub fn Journal.append(edit self, job: Str, event: Event) -> Bool {
 
 // Locks the file, and catches up with whatever has happened to it.
 fn Journal.take_turn(edit self) -> io.Appender {
+  // Unless the file is unchanged, it's read, cut where its whole lines end, and synced.
+  claim if succeeds and result.change is not :same {
+    Replay.read_on returned _ and result.size == @replay.end and io.Appender.sync returned _
+  }
+
+  // It's read from the start unless it has only grown.
+  claim before Replay.read_on(replay, _, _) {
+    every io.open_appender returned opened { opened.change is :grown(_) or replay.end == 0 }
+  }
+
   var turn = io.open_appender(@file, @bookmark.take())
   if turn.change is :same { return turn }
 

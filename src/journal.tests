@@ -113,3 +113,22 @@ test "a calendar has the same due times once it's been saved" {
     }
   }
 }
+
+test "a line that's longer than the reader's buffer is read whole, or cut off if it's torn" {
+  _ = save_three_lines()
+  var journal = Journal.open("state")
+  long = Ending { due: at("11:00"), outcome: :failed, detail: "x".repeat(each(4000, 70_000)) }
+  expect journal.append("mail", :ended(long))
+  expect not saved_account().is_running()
+
+  bytes = io.read("state/journal")
+  io.save("state/journal", bytes[..bytes.size - 1])
+  expect saved_account().is_running()
+}
+
+test "a line with a good checksum is still damage if it isn't a record" {
+  text = save_three_lines().into_text() else panic("it's JSON")
+  body = each("", `{}`, `{"at":"2027-03-01T09:00:00Z","job":"mail","event":{"paused":{}}}`)
+  io.save("state/journal", "{text}{checksum(body)} {body}\n")
+  expect Journal.open("state") fails Unusable(:damaged(4))
+}

@@ -38,6 +38,17 @@ claim before journal.Journal.append(_, name, event) {
 
 claim never uses exec.start except [launcher.start]
 
+// Apart from the jobs' own commands, only the journal changes a file's contents.
+claim never uses files except [
+  files.read,
+  io.lock,
+  io.File.lock,
+  io.make_private_folders,
+  launcher.start,
+  journal.Journal.open,
+  journal.Journal.append,
+]
+
 // Runs periodic jobs, and catches up on those that were missed.
 data Options {
   jobs: cli.File?,   // the jobs file (default: ~/.config/catchup/jobs.conf)
