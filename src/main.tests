@@ -1,11 +1,14 @@
 // These tests run the real main on a simulated machine, which starts on 2027-03-01 at 09:00 UTC.
 import exec { Script }
+import random
 import tasks
 import server/scenarios {
-  CommandResult, check_concurrent, move_clock, power_loss, run_command, set_disk_fault,
+  CommandResult, HostProcess, check_concurrent, move_clock, power_loss, run_command, set_disk_fault,
   start_command, wait, write_file,
 }
 
+import ./calendar { show }
+import ./model { Behavior, Declaration, ModelJob }
 import ./samples { at }
 
 with scenarios
@@ -434,4 +437,224 @@ test "with a full disk, nothing starts" {
     run_once()
     expect starts() == "bill 10:00"
   })
+}
+
+// The rest of these tests count hours from the midnight that their first day begins with.
+fn hour_of(text: Str) -> Int {
+  since_midnight = (time.parse(text) else panic("{text} isn't a time")) - at("00:00")
+  since_midnight.seconds() / 3600
+}
+
+fn due_at(hour: Int) -> Text { show(at("00:00") + 1h * hour) }
+
+// Returns the hour that each of a job's commands was due.
+fn hours_started(name: Str) -> List<Int> {
+  Exec.start_settings
+    .filter(start => start.env[0].value == name)
+    .map(start => hour_of(start.env[1].value))
+}
+
+// A row of `history`.
+data Listed { job: Text, outcome: Text, count: Int, first: Int, last: Int }
+
+fn listed_history() -> List<Listed> {
+  output_of("history").lines()[1..].map(line => {
+    [name, outcome, count, due, ..] = line.words().list() else panic("a row has four cells")
+    (first, last) = due.cut_text("..")
+    Listed {
+      job: name,
+      outcome,
+      count: count.to_int() else panic("TIMES is a number"),
+      first: hour_of(first),
+      last: hour_of(last else first),
+    }
+  })
+}
+
+fn expect_unknown_matches(rows: [Listed]) {
+  unknown = rows.filter(row => row.outcome == "unknown").map(row => "{row.job} {due_at(row.first)}")
+  expect output_of("unknown").lines().map(line => copy line).sorted() == unknown.sorted()
+}
+
+type Name = bill | sync
+type Stop = sigterm | sigkill | power_cut
+
+type Step =
+  | start_runner
+  | stop_runner(Stop)
+  | run_once
+  | pass_hours(Hours)
+  | set_clock_back(Hours)
+  | declare(Name, Declaration?)
+  | set_behavior(Behavior)
+  | resolve(Name, runs_ago: Hours)
+
+type Hours = Int where 1 <= it <= 4
+
+// The real program, with the model beside it.
+type Story {
+  hour: Int = 9,
+  runner: HostProcess? = none,
+  behavior: Behavior = :completes,
+  in_jobs_file: Map<Name, Declaration> = Map(),
+  models: [ModelJob; 2] = [ModelJob {}, ModelJob {}],
+}
+
+fn Story.play(edit self, step: Step) {
+  match step {
+    :start_runner => if @runner is none {
+      @runner = start_command("run")
+      @adopt()
+    }
+    :stop_runner(how) => @stop_runner(how)
+    :run_once => if @runner is not none {
+      expect run_command("once").exit_code == 1
+    } else if @behavior != :hangs {
+      run_once()
+      @adopt()
+      for edit model in @models { model.catch_up(@hour, @behavior) }
+    }
+    :pass_hours(hours) => @hour += hours
+    :set_clock_back(hours) => @hour = max(@hour - hours, 1)
+    :declare(name, declaration) => @declare(name, declaration)
+    :set_behavior(behavior) => {
+      @behavior = behavior
+      takes = if behavior == :hangs { 24h } else { 100ms }
+      code = if behavior == :completes { 0 } else { 1 }
+      Exec.register("/bin/sh", Script { steps: [:sleep(takes)], code })
+    }
+    :resolve(name, runs_ago) => {
+      edit model = @models[Int(name)]
+      due = model.starts.reversed().get(runs_ago - 1) else @hour
+      result = run_command("resolve {name} {due_at(due)} completed")
+      expect result.exit_code == if model.resolve(due) { 0 } else { 1 }
+    }
+  }
+
+  move_clock(at("00:30") + 1h * @hour - Clock.now())
+  if @runner is not none {
+    wait(70s)  // A runner looks at its jobs at least once a minute.
+    for edit model in @models { model.catch_up(@hour, @behavior) }
+  }
+}
+
+fn Story.stop_runner(edit self, how: Stop) {
+  runner = @runner.take() else return
+  expect runner.exit_code() is none
+  match how {
+    :sigterm => runner.signal(:term)
+    :sigkill => runner.signal(:kill)
+    :power_cut => power_loss()
+  }
+
+  expect runner.wait_for_exit(11s) is not none
+  for edit model in @models { model.lose_runner() }
+}
+
+fn Story.declare(edit self, name: Name, declaration: Declaration?) {
+  match declaration {
+    some(declared) => @in_jobs_file[name] = declared
+    none => _ = @in_jobs_file.swap_remove(name)
+  }
+
+  sections = @in_jobs_file.map(
+    (key, declared) => job(
+      key.name,
+      "0 */{declared.period} * * *",
+      if declared.is_latest { "latest" } else { "all" },
+      if declared.expires { "100m" } else { "forever" },
+      if declared.is_safe { "safe" } else { "unsafe" },
+    )
+  )
+  write_file(jobs_file, sections.join(""))
+  if @runner is some(runner) {
+    runner.signal(:hup)
+    @adopt()
+  }
+}
+
+fn Story.adopt(edit self) {
+  for name in Name.all { @models[Int(name)].adopt(@in_jobs_file.get(name), @hour) }
+}
+
+fn Story.check(self) {
+  rows = listed_history()
+  expect_unknown_matches(rows)
+  for name in Name.all {
+    model = @models[Int(name)]
+    expect hours_started(name.name) == model.starts
+
+    var accounted = List<Int>()
+    for row in rows.filter(row => row.job == name.name) {
+      hours = model.outcomes.keys().filter(hour => row.first <= hour <= row.last)
+      expect hours.size == row.count and hours.first() == row.first and hours.last() == row.last
+      for hour in hours { expect model.outcomes.get(hour) == row.outcome }
+      accounted.append(hours)
+    }
+
+    expect accounted == model.outcomes.keys()
+  }
+}
+
+fn draw_step(edit rng: random.Rng) -> Step {
+  name = Name.all[rng.below(2)]
+  match rng.below(20) {
+    0..=2 => :start_runner
+    3..=4 => :stop_runner(Stop.all[rng.below(3)])
+    5 => :run_once
+    6..=9 => :pass_hours(1 + rng.below(4))
+    10..=11 => :set_clock_back(1 + rng.below(3))
+    12..=14 => {
+      declaration = Declaration {
+        period: 1 + rng.below(2),
+        is_latest: rng.below(2) == 0,
+        expires: rng.below(3) == 0,
+        is_safe: rng.below(3) > 0,
+      }
+
+      :declare(name, declaration)
+    }
+    15 => :declare(name, none)
+    16 => :set_behavior(:hangs)
+    17 => :set_behavior(Behavior.all[rng.below(3)])
+    else => :resolve(name, 1 + rng.below(3))
+  }
+}
+
+fn play_story(steps: [Step]) {
+  with_jobs("", () => {
+    var story = Story {}
+    story.play(:set_behavior(:completes))
+    for step in steps {
+      Log.line("{step}")  // This is shown if the test fails.
+      story.play(step)
+      story.check()
+    }
+  })
+}
+
+// The steps come from a seed, since generated lists are too short to reach a crash and its retry.
+test "the runner agrees with a model, through crashes, reloads and changes of the clock" (
+  seed: u64,
+) {
+  set_time_limit(300s)
+  var rng = random.new(seed)
+  play_story(List.filled_by(120, _ => draw_step(edit rng)))
+}
+
+test "a retry waits for a clock that was set back, and starts unless it's resolved meanwhile" {
+  meanwhile: Step = each(:run_once, :resolve(:sync, 1))
+  safe = Declaration { period: 1, is_latest: false, expires: false, is_safe: true }
+  play_story([
+    :declare(:sync, safe),
+    :set_behavior(:hangs),
+    :start_runner,
+    :pass_hours(1),
+    :stop_runner(each(Stop.all)),
+    :set_clock_back(1),
+    :set_behavior(:completes),
+    :start_runner,
+    meanwhile,
+    :pass_hours(1),
+  ])
 }
