@@ -3,8 +3,8 @@ import exec { Script }
 import random
 import tasks
 import server/scenarios {
-  CommandResult, HostProcess, check_concurrent, move_clock, power_loss, run_command, set_disk_fault,
-  start_command, wait, write_file,
+  CommandResult, HostProcess, check_concurrent, move_clock, power_loss, read_file, run_command,
+  set_disk_fault, start_command, wait, write_file,
 }
 
 import ./calendar { show }
@@ -455,11 +455,12 @@ fn hours_started(name: Str) -> List<Int> {
 }
 
 // A row of `history`.
-data Listed { job: Text, outcome: Text, count: Int, first: Int, last: Int }
+data Listed { job: Text, outcome: Text, count: Int, first: Int, last: Int, detail: Text }
 
 fn listed_history() -> List<Listed> {
   output_of("history").lines()[1..].map(line => {
-    [name, outcome, count, due, ..] = line.words().list() else panic("a row has four cells")
+    cells = line.words().list()
+    [name, outcome, count, due, ..] = cells else panic("a row has four cells")
     (first, last) = due.cut_text("..")
     Listed {
       job: name,
@@ -467,6 +468,7 @@ fn listed_history() -> List<Listed> {
       count: count.to_int() else panic("TIMES is a number"),
       first: hour_of(first),
       last: hour_of(last else first),
+      detail: cells[4..].join(" "),
     }
   })
 }
@@ -657,4 +659,144 @@ test "a retry waits for a clock that was set back, and starts unless it's resolv
     meanwhile,
     :pass_hours(1),
   ])
+}
+
+// The simulations below have due times from 10:00 to 14:00 on one day of the year, so that a jump
+// of the clock adds none.
+fn jobs_for_faults(cron: Str = "0 10-14 1 3 *", zone: Str = "UTC") -> Text {
+  [job("bill", cron), job("sync", cron, missed: "latest", repeat: "safe"), ""].join(
+    "zone = {zone}\n"
+  )
+}
+
+// Runs `work` with faults, lets a runner finish the day, and then checks the rules in NOTES.md.
+fn check_under_faults(work: fn()) {
+  rows_before = listed_history()
+  starts_before = Exec.start_settings.size
+  simulate(work)
+
+  // Twice, since a simulation may cut the power again after the first.
+  move_clock(at("23:00") - Clock.now())
+  _ = run_command("once")
+  run_once()
+
+  rows = listed_history()
+  expect_unknown_matches(rows)
+  for name in ["bill", "sync"] {
+    expect_accounted_once(name, rows.filter(row => row.job == name))
+  }
+
+  // What was settled stays so, and isn't started again.
+  for row in rows_before.filter(row => row.outcome is not "unknown" | "running") {
+    expect rows.has(row)
+    for start in Exec.start_settings[starts_before..] {
+      expect start.env[0].value != row.job or hour_of(start.env[1].value) > row.last
+    }
+  }
+}
+
+fn expect_accounted_once(name: Str, rows: [Listed]) {
+  started = hours_started(name)
+  expect started.is_sorted()
+
+  var next_hour = 10
+  for row in rows {
+    expect row.first == next_hour and row.count == row.last - row.first + 1
+    next_hour = row.last + 1
+
+    // Each start has its own intent, but a fault may come between an intent and its start.
+    start_count = started.count(hour => row.first <= hour <= row.last)
+    attempts = row.detail.cut_text("attempt ").1?.to_int() else 1
+    expect attempts == 1 or name == "sync"
+    match row.outcome {
+      "completed" => expect 1 <= start_count <= attempts
+      "failed" | "unknown" => expect start_count <= attempts
+      else => expect row.outcome == "combined" and name == "sync" and start_count == 0
+    }
+  }
+
+  expect next_hour == 15 and started.all(hour => 10 <= hour <= 14)
+}
+
+// A fault may already have ended the runner.
+fn stop(runner: HostProcess) {
+  runner.signal(:term)
+  expect runner.wait_for_exit(1h) is not none
+}
+
+test "whatever fails, a runner that keeps going accounts for each due time once" {
+  set_time_limit(300s)
+  with_jobs(jobs_for_faults(), () => {
+    Exec.register("/bin/sh", Script { steps: [:sleep(4s)] })
+    go_down_for(150m)
+    check_under_faults(() => {
+      runner = start_command("run")
+      wait(9s)
+      move_clock(2h)
+      wait(7s)
+      stop(runner)  // This comes in the middle of a run.
+    })
+  })
+}
+
+test "whatever fails during a reload, no due time is lost or invented" {
+  set_time_limit(300s)
+  with_jobs(jobs_for_faults(), () => {
+    Exec.register("/bin/sh", Script { steps: [:sleep(2s)] })
+    go_down_for(150m)
+    runner = start_command("run")
+    wait(1s)
+
+    // This calendar has the same due times, so it doesn't matter when it comes into force.
+    write_file(jobs_file, jobs_for_faults("0 11-15 1 3 *", "Europe/Berlin"))
+    check_under_faults(() => {
+      runner.signal(:hup)
+      wait(4s)
+      stop(runner)
+    })
+
+    expect read_file("/home/ann/.local/state/catchup/journal")?.count("Europe/Berlin") == 2
+  })
+}
+
+test "whatever fails, a run that was resolved beside a runner stays resolved" {
+  set_time_limit(300s)
+  name = each("bill", "sync")
+  with_jobs(jobs_for_faults(), () => {
+    crash_during(["bill", "sync"])
+    for each_name in ["bill", "sync"] { script(each_name) }
+
+    var is_resolved = false
+    check_under_faults(() => {
+      resolver = start_command("resolve {name} {due_at(10)} failed")
+      runner = start_command("run")
+      is_resolved = resolver.wait_for_exit(1h) == 0
+      wait(2s)
+      stop(runner)
+    })
+
+    row = listed_history().first_where(row => row.job == name) else panic("it has no runs")
+    if is_resolved {
+      expect row.outcome == "failed" and row.detail.starts_with("resolved by hand")
+    }
+  })
+}
+
+test "whatever fails while the clock is set back, nothing that finished runs again" {
+  set_time_limit(300s)
+  with_jobs(jobs_for_faults(), () => {
+    Exec.register("/bin/sh", Script { steps: [:sleep(2s)] })
+    go_down_for(150m)
+    go_down_for(1h)
+    check_under_faults(() => {
+      runner = start_command("run")
+      wait(1s)
+      move_clock(-3h)  // The runs that were due at 12:00 are still going.
+      wait(2s)
+      move_clock(2h)
+      wait(6s)
+      stop(runner)
+      _ = run_command("once")
+    })
+  })
 }
