@@ -35,5 +35,6 @@
 - A jobs file with a mistake stops a runner from starting. At a reload, the old jobs stay in force.
 - Only one runner uses a state folder at a time. If it can't write the journal, it stops its commands
   and exits with 1.
-- A last line of the journal that a crash tore is dropped. Any other damage stops every command that
-  reads the journal, and names the line. The journal is never trimmed, and grows by about 270 bytes a run.
+- The end of the journal is dropped if it looks like one line that a crash tore: it has no newline, or
+  has zeros in it, and no second record starts in it. Any other bad line stops every command that reads
+  the journal, and is named. The journal is never trimmed, and grows by about 270 bytes a run.

@@ -25,7 +25,9 @@ Unusable is Shown {
 
 const no_account = Account.new()
 
-fn checksum(body: [u8]) -> Text { Int(crc.crc32(0, body)).hex(8) }
+const checksum_size = 8
+
+fn checksum(body: [u8]) -> Text { Int(crc.crc32(0, body)).hex(checksum_size) }
 
 // Returns the record's line, without its newline. Nothing is proved of a cron schedule's text, so
 // the line is read back first. One that read as something else would mislead every later runner.
@@ -162,13 +164,24 @@ fn Replay.read_on(edit self, file: io.File, visit: fn(Record)) {
       }
     }
 
-    line_size = buffer_line(edit input) else return
+    damage = Unusable.damaged(@line_count + 1)
+    line_size = buffer_line(edit input) else {
+      if has_second_record(input.buffered()) { fail damage }
+      return
+    }
+
     line = input.buffered()[..line_size]
-    if @end + line_size + 1 == size and line.has(0) { return }
-    record = @add(line) else fail Unusable.damaged(@line_count + 1)
+    if @end + line_size + 1 == size and line.has(0) and not has_second_record(line) { return }
+    record = @add(line) else fail damage
     visit(record)
     input.skip(line_size + 1)
   }
+}
+
+// A crash tears only one line. So if a record starts past the first checksum, a newline was lost
+// from a line that had been synced. Strings can't hold this text, since their quotes are escaped.
+fn has_second_record(line: [u8]) -> Bool {
+  line.size > checksum_size and line[checksum_size + 1..].contains(` {"at":`)
 }
 
 // The file holds a writer's lines, and perhaps a torn one. A reader that stops where `read_on` does

@@ -132,3 +132,37 @@ test "a line with a good checksum is still damage if it isn't a record" {
   io.save("state/journal", "{text}{checksum(body)} {body}\n")
   expect Journal.open("state") fails Unusable(:damaged(4))
 }
+
+test "a changed byte is damage anywhere before the last line, even if it's a newline" {
+  saved = save_three_lines()
+  last_line_start = (saved[..saved.size - 1].find_last('\n') else panic("there are three")) + 1
+  (wrong, lost_from_end): (u8, Int) = (each(0, 'x', '\n'), each(0, 20))
+  for index in 0..last_line_start {
+    if saved[index] == wrong { continue }
+    var bytes = copy saved[..saved.size - lost_from_end]
+    bytes[index] = wrong
+    io.save("state/journal", bytes)
+    expect Journal.open("state") fails Unusable(e)
+      and e == :damaged(saved[..index].count(byte => byte == '\n') + 1)
+  }
+}
+
+test "a last line is cut off wherever it's torn, even if its text looks like a record" {
+  before = save_three_lines()
+  var journal = Journal.open("state")
+  ending = Ending { due: at("11:00"), outcome: :failed, detail: `00000000 {"at":` }
+  expect journal.append("mail", :ended(ending))
+  whole = io.read("state/journal")
+
+  for index in before.size..whole.size {
+    zeros = List.filled(whole.size - index, u8(0))
+    for torn in [
+      whole[..index] + [],
+      whole[..index] + zeros,
+      whole[..before.size] + zeros + whole[before.size + zeros.size..],
+    ] {
+      io.save("state/journal", torn)
+      expect saved_account().is_running() and io.read("state/journal") == before
+    }
+  }
+}
