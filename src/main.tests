@@ -14,6 +14,7 @@ import ./samples { at }
 with scenarios
 
 const jobs_file = "/home/ann/.config/catchup/jobs.conf"
+const journal_file = "/home/ann/.local/state/catchup/journal"
 
 // Declares a job whose command is its name.
 fn job(
@@ -249,6 +250,7 @@ test "a run that's still going can't be resolved" {
 }
 
 test "of two people who resolve a run at once, only one succeeds" {
+  set_time_limit(120s)
   with_jobs(job("bill"), () => {
     crash_during(["bill"])
     check_concurrent("{resolve_bill} completed", "{resolve_bill} failed", reads: ["history"])
@@ -435,6 +437,38 @@ test "with a full disk, nothing starts" {
     expect run_command("once").exit_code == 1 and starts() == ""
     set_disk_fault(:ok)
     run_once()
+    expect starts() == "bill 10:00"
+  })
+}
+
+test "a runner that can't write the journal stops its commands, and exits with 1" {
+  with_jobs(job("quick") + job("slow"), () => {
+    script("quick", takes: 5s)
+    script("slow", takes: 1h)
+    go_down_for(90m)
+    runner = start_command("run")
+    wait(1s)
+    set_disk_fault(each(:full, :error))
+    expect runner.wait_for_exit(20s) == 1 and Exec.signals.has(:term)
+    expect runner.stderr().contains("quick: completed 2027-03-01T10:00:00Z")
+
+    set_disk_fault(:ok)
+    run_once()
+    expect starts() == "quick 10:00, slow 10:00"
+    expect output_of("unknown") == "quick 2027-03-01T10:00:00Z\nslow 2027-03-01T10:00:00Z\n"
+  })
+}
+
+test "a damaged journal stops every command that reads it, and nothing starts" {
+  command = each("run", "once", "status", "history", "unknown", "{resolve_bill} failed")
+  with_jobs(job("bill"), () => {
+    script("bill")
+    go_down_for(90m)
+    go_down_for(1h)
+    saved = read_file(journal_file) else panic("a runner has written it")
+    write_file(journal_file, saved.replace("unsafe", "safe"))
+    expect run_command(command)
+      == CommandResult { exit_code: 1, stderr: "catchup: the journal is damaged at line 2\n" }
     expect starts() == "bill 10:00"
   })
 }
@@ -755,7 +789,7 @@ test "whatever fails during a reload, no due time is lost or invented" {
       stop(runner)
     })
 
-    expect read_file("/home/ann/.local/state/catchup/journal")?.count("Europe/Berlin") == 2
+    expect read_file(journal_file)?.count("Europe/Berlin") == 2
   })
 }
 

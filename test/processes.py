@@ -61,6 +61,15 @@ def test_killed_runner():
     assert run("unknown") == ""
 
 
+def test_leftovers_end_before_the_next_run():
+    # Each run leaves a process in another session, and fails if the last run's is still alive.
+    command = ("if [ -e left ] && kill -0 $(cat left); then exit 1; fi; "
+               "setsid sleep 60 & echo $! > left")
+    set_up_daily({"spawn": dict(command=command)}, days_missed=3)
+    run("once")
+    assert history("spawn") == [("completed", 1)] * 3
+
+
 def test_sigterm():
     command = "trap 'echo yes > cleaned; exit 0' TERM; echo > ready; sleep 60 & wait"
     set_up_daily({"bill": dict(command=command)}, days_missed=1)
@@ -71,4 +80,5 @@ def test_sigterm():
 
 test_outcomes()
 test_killed_runner()
+test_leftovers_end_before_the_next_run()
 test_sigterm()
