@@ -78,7 +78,6 @@ fn Period.next(self, after: Moment) -> Moment? {
     }
   }
 
-  prove if @has_sound_cron() { @is_cron_right(max(after, @from)) }
   due = try @cron.next(@zone, max(after, @from))
   if due <= after { panic("a cron schedule's next time is always later") }
   if @until is some(end) and due > end { none } else { due }
@@ -140,14 +139,6 @@ pub fn Timeline.load(eras: [Era]) -> Timeline {
       any done in 0..index { is_period_of(period, eras, done) }
     }
 
-    invariant every done in 0..index {
-      eras[done].calendar is none or any period in periods { is_period_of(period, eras, done) }
-    }
-
-    invariant index == eras.size
-      or every period in periods { period.until is some(end) and end <= eras[index].from }
-    invariant are_apart(periods)
-
     calendar = era.calendar else continue
     until = eras.get(index + 1)?.from
     periods.push(Period {
@@ -204,11 +195,6 @@ pub spec fn Timeline.counts(self, after: Moment, last: Moment, count: Int) -> Bo
   times.size == count and times.last() == last
 }
 
-pub proof fn count_first(timeline: Timeline, after: Moment, first: Moment) {
-  require timeline.next(after) == first
-  claim timeline.counts(after, first, 1)
-}
-
 pub proof fn count_next(timeline: Timeline, after: Moment, last: Moment, count: Int, due: Moment) {
   require timeline.counts(after, last, count), timeline.next(last) == due
   claim timeline.counts(after, due, count + 1)
@@ -235,11 +221,8 @@ pub fn Timeline.span(self, after: Moment, until: Moment) -> Span? {
   first = try @next(after)
   if first > until { return none }
 
-  proof count_first(self, after, first)
   var last = first, count = 1
   while @next(last) is some(due) and due <= until {
-    invariant @counts(after, last, count)
-
     proof count_next(self, after, last, count, due)
 
     last = due

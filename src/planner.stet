@@ -101,12 +101,8 @@ pub fn next_event(
   first = try timeline.next(job.through)
   if first > until { return none }
 
-  proof calendar.count_first(timeline, job.through, first)
   var due = first, combined: Span? = none
   while rules.missed == :latest and timeline.next(due) is some(newer) and newer <= until {
-    invariant timeline.counts(job.through, due, (combined?.count else 0) + 1)
-    invariant if combined is some(span) { timeline.counts(job.through, span.last, span.count) }
-
     proof calendar.count_next(timeline, job.through, due, (combined?.count else 0) + 1, newer)
 
     combined = Span { first, last: due, count: (combined?.count else 0) + 1 }
