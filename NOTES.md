@@ -33,8 +33,8 @@
   once. A calendar whose minute or hour begins with `*` just follows the clock, as in cron.
 - After a suspend or a jump of the clock, a due time is noticed within 5 s. Times are printed in UTC.
 - A jobs file with a mistake stops a runner from starting. At a reload, the old jobs stay in force.
-- Only one runner uses a state folder at a time. If it can't write the journal, it stops its commands
-  and exits with 1.
+- Only one runner uses a state folder at a time. If it can't write the journal, or finds that the
+  journal has lost or changed a line, it stops its commands and exits with 1.
 - The end of the journal is dropped if it looks like one line that a crash tore: it has no newline, or
   has zeros in it, and no second record starts in it. Any other bad line stops every command that reads
   the journal, and is named. The journal is never trimmed, and grows by about 270 bytes a run.

@@ -103,6 +103,7 @@ type Replay {
   accounts: Map<Text, Account> = Map(),
   end: Size = 0,
   line_count: Int = 0,
+  crc: u32 = 0,  // of all those lines
   text: ProofOnly<List<u8>> = proof_only([]),
 }
   claim is_whole(@text) and @end == @text.size
@@ -141,6 +142,7 @@ fn Replay.add(edit self, line: [u8]) -> Record? {
   @text = proof_only(@text + line + ['\n'])
   @end += line.size + 1
   @line_count += 1
+  @crc = crc.crc32(crc.crc32(@crc, line), "\n")
   record
 }
 
@@ -176,6 +178,15 @@ fn Replay.read_on(edit self, file: io.File, visit: fn(Record)) {
     visit(record)
     input.skip(line_size + 1)
   }
+}
+
+// Whether the file still begins with these lines. Its size can't tell, since it may have lost some
+// and gained others.
+fn Replay.is_start_of(self, file: io.File) -> Bool {
+  if file.size() < @end { return false }
+  var found: u32 = 0
+  file.read_with(max_bytes: @end, piece => { found = crc.crc32(found, piece) })
+  found == @crc
 }
 
 // A crash tears only one line. So if a record starts past the first checksum, a newline was lost
@@ -337,10 +348,10 @@ fn Journal.take_turn(edit self) -> io.Appender {
   var turn = io.open_appender(@file, @bookmark.take())
   if turn.change is :same { return turn }
 
-  known_end = @replay.end
+  has_lost_records = turn.change is :other and not @replay.is_start_of(turn.file)
   if turn.change is :other { @replay = Replay {} }
   @replay.read_on(turn.file, _ => {})
-  if @replay.end < known_end { fail Unusable.shortened }
+  if has_lost_records { fail Unusable.shortened }
 
   // A writer that was killed may have left its last line torn, or whole but not yet synced.
   turn.cut_to(@replay.end)

@@ -166,3 +166,19 @@ test "a last line is cut off wherever it's torn, even if its text looks like a r
     }
   }
 }
+
+test "a writer notices that a record was replaced, even if the journal is no shorter" {
+  lines = (save_three_lines().into_text() else panic("it's JSON")).lines()
+  var journal = Journal.open("state")
+  other = encode(Record { at: Clock.now(), job: "another-job", event: started("11:00", :unsafe) })
+  io.save("state/journal", "{lines[0]}\n{lines[1]}\n{other}\n")
+  expect journal.append("mail", started("11:00", :unsafe)) fails Unusable(:shortened)
+}
+
+test "a writer carries on with a copy of the journal that has all its records" {
+  _ = save_three_lines()
+  var journal = Journal.open("state"), other = Journal.open("state")
+  if each(false, true) { expect other.append("sync", started("11:00", :safe)) }
+  io.save("state/journal", io.read("state/journal"))
+  expect journal.append("mail", ended("11:00", :completed))
+}
