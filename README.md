@@ -55,23 +55,57 @@ the XDG variables. The exit code is 2 for a wrong command line or jobs file, and
 error. A job's own failure shows in the log and the history, and not in the exit code.
 
 ## What's proved
+**Accounts.** None of this depends on the clock.
 - A job's account never takes a due time twice, except to repeat a run that was marked safe both
-  times. A run that has completed or failed is never due again and gets no second result. Neither
-  depends on the clock.
-- A run that's recorded as unknown stays on the account's list until it's retried or resolved.
-- A command starts only after the journal has taken a start for that due time, and has been written
-  and synced.
-- Whenever an idle job has a due time waiting, the planner has a step for it. Apart from retries,
-  each step begins with the first such time. As of the clock reading that it's given, nothing starts
-  early or more than `max_late` late, and a declared job's times are skipped only if they're later
-  than that. `all` combines nothing, and `latest` runs only the newest time.
+  times. A run that has completed or failed is never due again and gets no second result.
+- It takes no start until the run before has an ending, and no calendar that reaches back over the
+  times it has dealt with. Recording an ending only once the command is gone is only tested.
+- Its unknown list has exactly the runs that ended as unknown, and weren't then retried or resolved.
+
+**Starts.**
+- A command starts only after its intent has been written and synced: under that job's name, for
+  that due time, and marked safe only if the job is. One intent never gets two starts.
+- No start or skip is saved unless the planner has just proposed it, from that job's own account,
+  timeline and settings, and a new reading of the clock. That the runner keeps the timeline and the
+  settings up to date is only tested.
+
+**The planner.**
+- Whenever an idle job has a due time waiting, there's a step for it. Apart from retries, each step
+  begins with the first such time, and exactly counts the times that it skips or combines.
+- Nothing starts early or more than `max_late` late, and a declared job's times are skipped only if
+  they're later than that. That's as of the clock reading, so a slow disk, a suspend or a wait for
+  the journal's lock can make the command itself start later.
+- `all` combines nothing, and `latest` runs only the newest time. A job's latest run is retried if
+  it's unknown, safe and still useful, unless `latest` has a newer time to run.
+
+**Due times.** A timeline passes over none of its calendars' times, invents none, and has each once,
+even where the calendar changed. This supposes that the cron library gives a schedule's first time
+after any moment, which is only tested. So is loading the right zone.
+
+**The journal.**
+- All that's ever appended is the line that the writer's accounts have just taken.
+- The accounts are decided by the lines alone, and a reader that succeeds has taken every line but a
+  torn last one. So if the file holds what a writer had, a restart gets that writer's accounts. What
+  a crash leaves in the file, and catching up with another writer, are only tested.
+
+## What's checked at run time
+- Before each line is written, it's read back, and has to give the same job and event. For a
+  calendar, that means a schedule that prints the same. Otherwise the command stops with an error.
+- Each line that's read is checked against its checksum and its job's account. A writer that finds
+  the file replaced checks that it still has all the earlier lines.
+- Each of a calendar's times is checked to be later than the last.
+
+Some losses can't be noticed: whole lines that go missing while no runner is alive, as when an old
+backup is restored, or zeros over the last lines that look like one torn line. Their runs may then
+be started again, even if they're unsafe.
 
 ## What's only tested
-The calendars and their counts, the jobs file, which runs are retried, the reports, and the loop that
-joins the parts. So are what the journal's lines hold and reading them back, which the proved rules
-rely on across a restart. Simulations add kills, power cuts, failing disks, clock changes and
-commands that run at once. The scripts in test/ use real processes and signals, and show that a
-killed runner's commands are gone before the next runner starts any.
-
-At run time, each journal line is checked against its checksum and its job's account, and each of a
-calendar's times is checked to be later than the last.
+Reading the jobs file, the reports, how an exit status counts, what a command is given, and that the
+runner wakes on time, reloads, stops and records a crash.
+- Long random stories mix `run`, `once`, kills, power cuts, reloads, `resolve` and changes of the
+  clock. After each step, the commands started, `history` and `unknown` have to match a plain model.
+- Simulations add kills, power cuts, failing disks and clock jumps in the middle of `once`, `run`, a
+  reload, a `resolve`, and a clock that's being set back.
+- The calendars are compared with a model of a wall clock, at seven changes of the clocks.
+- The scripts in test/ use real processes and signals. They show that a killed runner's commands, and
+  whatever a run leaves in the background, are gone before the next run starts.
