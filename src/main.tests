@@ -1,5 +1,6 @@
 // These tests run the real main on a simulated machine, which starts on 2027-03-01 at 09:00 UTC.
 import exec { Script }
+import io
 import random
 import tasks
 import server/scenarios {
@@ -296,6 +297,22 @@ test "SIGTERM stops a job, and leaves its outcome unknown" {
     expect runner.wait_for_exit(11s) == 143
     expect output_of("history")
       .contains("unknown  1      2027-03-01T10:00:00Z  stopped with the runner")
+  })
+}
+
+test "a runner that's told to stop while it reads the journal starts nothing" {
+  with_jobs(job("bill"), () => {
+    script("bill")
+    go_down_for(90m)
+    reader = io.lock(journal_file, shared: true)
+    runner = start_command(each("run", "once"))
+    wait(1s)
+    runner.signal(:term)
+    _ = take reader
+    expect runner.wait_for_exit(11s) == 143 and starts() == ""
+
+    run_once()
+    expect outcomes("bill") == ["completed"]
   })
 }
 
