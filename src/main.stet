@@ -3,6 +3,7 @@ import cli
 import exec
 import io
 import settings
+import sockets
 import system
 import time
 import ./jobs { Job }
@@ -33,6 +34,14 @@ claim before journal.Journal.append(_, name, event) {
     last runner.Runner.next_event(_, asked, _) returned some(planned)
       and asked == name
       and identical(planned, event)
+  }
+}
+
+// No run is taken on with a signal waiting, since a stop would cut it short and leave it unknown.
+claim before journal.Journal.append(_, _, event) {
+  if event is :started(_) {
+    last sockets.SignalQueue.next returned none
+      and after runner.Runner.next_event(_, _, _) returned _ { sockets.SignalQueue.next called }
   }
 }
 
