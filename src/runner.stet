@@ -62,15 +62,12 @@ fn Runner.serve(
   began = Clock.now()
   loop {
     @warn_of_clock()
-    @start_due_jobs(if mode == :once { began } else { Clock.now() })
-    if mode == :once and @commands.is_empty() { return none }
+    var signal = @start_due_jobs(if mode == :once { began } else { Clock.now() }, signals)
+    if signal is none {
+      if mode == :once and @commands.is_empty() { return none }
+      signal = @wait(if mode == :once { none } else { @next_due() }, signals)
+    }
 
-    alarm = if mode == :once { none } else { @next_due() }
-    (_, _, signal) = tasks.race(
-      () => @commands.wait(),
-      () => sleep_until(alarm),
-      () => signals.next(longest_sleep),
-    )
     if signal is some(:term | :int) {
       @stop_commands()
       return signal
@@ -79,6 +76,13 @@ fn Runner.serve(
     @record_exits(is_stopping: false)
     if signal is some(:hup) { @reload(jobs_file) }
   }
+}
+
+// Waits for a command to exit, for the alarm or for a signal, and returns the signal if one came.
+fn Runner.wait(edit self, alarm: Moment?, signals: sockets.SignalQueue) -> unix.SignalKind? {
+  (_, _, signal) =
+    tasks.race(() => @commands.wait(), () => sleep_until(alarm), () => signals.next(longest_sleep))
+  signal
 }
 
 // Warns once for each time that a job finds the clock set back.
@@ -160,15 +164,24 @@ fn Runner.adopt(edit self, take declared: Map<Text, Job>) {
   @declared = declared
 }
 
-fn Runner.start_due_jobs(edit self, until: Moment) {
+// Breaks off if a signal has come, and returns it.
+fn Runner.start_due_jobs(
+  edit self,
+  until: Moment,
+  signals: sockets.SignalQueue,
+) -> unix.SignalKind? {
   for name in @timelines.keys() {
     while @next_event(name, until) is some(event) {
+      if signals.next(0s) is some(signal) { return signal }
+
       // It's refused only if someone has just resolved the run that was to be retried.
       if not @journal.append(name, event) { continue }
       log(name, describe(event))
       if event is :started(run) { @launch(name, run.due) }
     }
   }
+
+  none
 }
 
 fn Runner.next_event(self, name: Str, until: Moment) -> Event? {
