@@ -78,7 +78,28 @@ def test_sigterm():
     assert history("bill") == [("unknown", 1)]
 
 
+def test_shutdown_that_signals_every_process():
+    # The runner is the last to get a turn, so its commands have exited by the time that it looks.
+    command = "trap 'exit {}' TERM; echo $$ > $CATCHUP_JOB.pid; sleep 60 & wait"
+    codes = {"tidy": 0, "rsync": 20}
+    set_up_daily({name: dict(command=command.format(code)) for name, code in codes.items()}, 1)
+    runner = subprocess.Popen(COMMAND + ["run"])
+    try:
+        shells = [int(wait_for_line(f"{name}.pid")) for name in codes]
+        runner.send_signal(signal.SIGSTOP)
+        for pid in [runner.pid] + shells:
+            os.kill(pid, signal.SIGTERM)
+        time.sleep(0.5)
+        runner.send_signal(signal.SIGCONT)
+        assert runner.wait(30) == -signal.SIGTERM
+    finally:
+        runner.kill()
+    for name in codes:
+        assert history(name) == [("unknown", 1)], history(name)
+
+
 test_outcomes()
 test_killed_runner()
 test_leftovers_end_before_the_next_run()
 test_sigterm()
+test_shutdown_that_signals_every_process()
