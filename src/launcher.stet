@@ -36,6 +36,14 @@ pub fn start(job: Job, due: Moment, runner_lock: net.Conn) -> exec.StartResult {
 // At a shutdown, the system may signal a command before the runner does. That's an interruption
 // too, and not the job's own failure.
 pub fn ending(due: Moment, status: exec.ExitStatus, is_stopping: Bool) -> Ending {
+  // A run has completed only if it said so, and nothing may have cut it short.
+  claim (result.outcome == :completed) == (status is :exited(0) and not is_stopping)
+
+  // A run that a shutdown may have cut short is left to be retried or listed.
+  claim if is_stopping and status is :exited(_) | :killed(_) | :canceled {
+    result.outcome == :unknown
+  }
+
   (outcome, detail): (Outcome, Text) = match status {
     :killed(_) if is_stopping => (:unknown, "stopped with the runner")
     :exited(0) => (:completed, "")
