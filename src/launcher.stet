@@ -34,7 +34,7 @@ pub fn start(job: Job, due: Moment, runner_lock: net.Conn) -> exec.StartResult {
 }
 
 // At a shutdown, the system may signal a command before the runner does. That's an interruption
-// too, and not the job's own failure.
+// too, whatever code the command then exits with.
 pub fn ending(due: Moment, status: exec.ExitStatus, is_stopping: Bool) -> Ending {
   // A run has completed only if it said so, and nothing may have cut it short.
   claim (result.outcome == :completed) == (status is :exited(0) and not is_stopping)
@@ -45,7 +45,7 @@ pub fn ending(due: Moment, status: exec.ExitStatus, is_stopping: Bool) -> Ending
   }
 
   (outcome, detail): (Outcome, Text) = match status {
-    :killed(_) if is_stopping => (:unknown, "stopped with the runner")
+    :exited(_) | :killed(_) if is_stopping => (:unknown, "stopped with the runner")
     :exited(0) => (:completed, "")
     :exited(code) => (:failed, "exit code {code}")
     :killed(signal) => (:failed, "killed by signal {signal}")

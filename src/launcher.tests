@@ -4,9 +4,9 @@ fn outcome(status: exec.ExitStatus, is_stopping: Bool) -> Outcome {
 
 test outcome {
   :exited(0), false       => :completed
-  :exited(0), true        => :completed
+  :exited(0), true        => :unknown
   :exited(1), false       => :failed
-  :exited(1), true        => :failed
+  :exited(1), true        => :unknown
   :killed(9), false       => :failed
   :killed(15), true       => :unknown
   :canceled, true         => :unknown
