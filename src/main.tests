@@ -217,6 +217,17 @@ test "changing a job's repeat after a crash doesn't get it retried" {
   })
 }
 
+test "a start that times out may have run, so it's listed as unknown" {
+  with_jobs(job("bill"), () => {
+    script("bill")
+    go_down_for(150m)
+    Exec.spawn.answer_next(:timed_out)
+    run_once()
+    expect outcomes("bill") == ["unknown", "completed"]
+    expect output_of("unknown") == "bill 2027-03-01T10:00:00Z\n"
+  })
+}
+
 const resolve_bill = "resolve bill 2027-03-01T10:00:00Z"
 
 test "an unknown run is resolved once, whether or not a runner has seen the crash" {
