@@ -44,6 +44,11 @@ pub fn ending(due: Moment, status: exec.ExitStatus, is_stopping: Bool) -> Ending
     result.outcome == :unknown
   }
 
+  // A run has failed only if it was seen to end badly, or `exec` is sure that it never began.
+  claim if result.outcome == :failed {
+    status is not :exited(0) | :canceled | :failed(:busy | :canceled | :other)
+  }
+
   (outcome, detail): (Outcome, Text) = match status {
     :exited(_) | :killed(_) if is_stopping => (:unknown, "stopped with the runner")
     :exited(0) => (:completed, "")
