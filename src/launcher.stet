@@ -57,6 +57,7 @@ pub fn ending(due: Moment, status: exec.ExitStatus, is_stopping: Bool) -> Ending
     :timed_out => (:failed, "timed out")
     :needs_terminal => (:failed, "it needed a terminal")
     :not_runnable => (:failed, "couldn't start: /bin/sh isn't a program")
+    :failed(cause) if cause is :busy | :canceled | :other => (:unknown, "may have started: {cause}")
     :failed(cause) => (:failed, "couldn't start: {cause}")
     :canceled => (:unknown, "stopped with the runner")
     :too_large => panic("a job's output isn't collected")

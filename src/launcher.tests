@@ -15,4 +15,5 @@ test outcome {
   :needs_terminal, false  => :failed
   :not_runnable, false    => :failed
   :failed(:denied), false => :failed
+  :failed(:busy), false   => :unknown
 }

@@ -228,6 +228,21 @@ test "a start that times out may have run, so it's listed as unknown" {
   })
 }
 
+test "a safe run that may not have started is retried, after a pause or by the next once" {
+  keeps_running = each(false, true)
+  with_jobs(job("sync", repeat: "safe"), () => {
+    script("sync")
+    go_down_for(150m)
+    Exec.spawn.answer_next(:failed(each(:busy, :other)))
+    runner = start_command(if keeps_running { "run" } else { "once" })
+    wait(9s)
+    expect outcomes("sync") == ["unknown"] and (runner.exit_code() is none) == keeps_running
+
+    if keeps_running { wait(1m) } else { run_once() }
+    expect outcomes("sync") == ["completed", "completed"]
+  })
+}
+
 const resolve_bill = "resolve bill 2027-03-01T10:00:00Z"
 
 test "an unknown run is resolved once, whether or not a runner has seen the crash" {

@@ -23,6 +23,9 @@ const clock_check_interval = 5s
 // The jobs are looked at this often even if none is due, since the clock may have gone back.
 const longest_sleep = 1m
 
+// Without this, a safe job that the system keeps failing to start would fill the journal.
+const retry_delay = 10s
+
 type Runner {
   lock: net.Conn,  // a copy of the lock on the state folder
   journal: Journal,
@@ -30,6 +33,7 @@ type Runner {
   // This covers removed jobs too, since their last due times have to be accounted for.
   timelines: Map<Text, Timeline> = Map(),
   commands: Children<Text>,
+  retry_at: Map<Text, MonotonicTime> = Map(),
   warned_of_clock: Set<Text> = Set(),
 }
   claim jobs.is_by_name(@declared)
@@ -96,12 +100,16 @@ fn Runner.warn_of_clock(edit self) {
   }
 }
 
-// A running job is left out, since it's looked at again when it exits.
+fn Runner.is_delayed(self, name: Str) -> Bool {
+  @retry_at.get(name) is some(time) and Clock.monotonic() < time
+}
+
+// A job that can't start yet is left out, since its due time may have passed.
 fn Runner.next_due(self) -> Moment? {
   @timelines
     .filter_map((name, timeline) => {
       job = @journal.account(name)
-      if job.is_running() { none } else { timeline.next(job.through) }
+      if job.is_running() or @is_delayed(name) { none } else { timeline.next(job.through) }
     })
     .min()
 }
@@ -171,6 +179,7 @@ fn Runner.start_due_jobs(
   signals: sockets.SignalQueue,
 ) -> unix.SignalKind? {
   for name in @timelines.keys() {
+    if @is_delayed(name) { continue }
     while @next_event(name, until) is some(event) {
       if signals.next(0s) is some(signal) { return signal }
 
@@ -213,10 +222,11 @@ fn Runner.launch(edit self, name: Str, due: Moment) {
 fn Runner.record_exits(edit self, is_stopping: Bool) {
   while @commands.next() is some(news) {
     :exited(name, result) = news else panic("a job's streams aren't piped")
-    @record(
-      name,
-      :ended(launcher.ending(@journal.account(name).through, result.status, is_stopping)),
-    )
+    ending = launcher.ending(@journal.account(name).through, result.status, is_stopping)
+    @record(name, :ended(ending))
+    if @journal.account(name).phase == :may_retry {
+      @retry_at[name] = Clock.monotonic() + retry_delay
+    }
   }
 }
 
