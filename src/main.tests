@@ -342,6 +342,27 @@ test "a runner that's told to stop while it reads the journal starts nothing" {
   })
 }
 
+test "a run that gets too late while its intent is being saved is skipped" {
+  is_disk_slow = each(false, true)
+  with_jobs(job("bell", "*/5 * * * *", max_late: "20s"), () => {
+    script("bell")
+    _ = start_command("run")
+    wait(290s)
+    if is_disk_slow {
+      set_disk_fault(:slow(25s))
+      wait(70s)
+      set_disk_fault(:ok)
+    } else {
+      _reader = io.lock(journal_file, shared: true)
+      wait(70s)
+    }
+
+    wait(5m)
+    expect starts() == "bell 09:10"
+    expect outcomes("bell") == ["skipped", "completed"]
+  })
+}
+
 test "SIGHUP reloads the jobs file if it's valid, and lets a running job finish" {
   with_jobs(job("old", "* * * * *"), () => {
     script("old", takes: 30s)
