@@ -28,6 +28,14 @@ claim before launcher.start(_, _, _) {
   after launcher.start(_, _, _) returned _ { journal.Journal.append called }
 }
 
+// A command starts only if it's still useful, by a clock reading that's later than every wait for
+// the journal or the log.
+claim before launcher.start(job, due, _) {
+  (last Clock.now returned now and now - due <= job.policy.max_late)
+    and (after journal.Journal.append(_, _, _) returned _ { Clock.now called })
+    and (after Log.line(_) returned _ { Clock.now called })
+}
+
 // Only the planner decides that a due time is run, combined or skipped.
 claim before journal.Journal.append(_, name, event) {
   if event is :started(_) | :skipped(_) {
