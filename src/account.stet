@@ -17,7 +17,9 @@ pub data Run { due: Moment, repeat: Repeat, combined: Span? = none }
 
 pub fn Run.first_due(self) -> Moment { @combined?.first else @due }
 
-pub type Outcome = completed | failed | unknown
+// A run ends as `skipped` if it was too late to start once its intent had been saved.
+pub type Outcome = completed | failed | unknown | skipped
+
 pub data Ending { due: Moment, outcome: Outcome, detail: Text = "" }
 
 pub fn Ending.of_crash(due: Moment) -> Ending {
@@ -178,7 +180,7 @@ pub fn Account.accepts(self, event: Event) -> Bool {
     :skipped(skip) => not @is_running() and skip.span.first > @through
     :started(run) => not @is_running() and (run.first_due() > @through or @is_fair_retry(run))
     :ended(ending) => @is_running() and ending.due == @through
-    :resolved(ending) => @unknown.has(ending.due) and ending.outcome != :unknown
+    :resolved(ending) => @unknown.has(ending.due) and ending.outcome is :completed | :failed
   }
 }
 

@@ -33,7 +33,7 @@ test "a retry takes its due time off the unknown list, and a later run doesn't" 
 test "an unknown run is resolved once, and then isn't retried" {
   var crashed = account_after([started("10:00", :safe), ended("10:00", :unknown)])
   expect not crashed.apply(resolved("09:00", :failed))
-  expect not crashed.apply(resolved("10:00", :unknown))
+  expect not crashed.apply(resolved("10:00", each(:unknown, :skipped)))
   expect crashed.apply(resolved("10:00", :failed))
   expect crashed.unknown.is_empty()
   expect not crashed.apply(resolved("10:00", :completed))

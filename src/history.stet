@@ -44,6 +44,7 @@ table fate_of(outcome: Outcome) -> Fate {
   :completed => :completed
   :failed    => :failed
   :unknown   => :unknown
+  :skipped   => :skipped
 }
 
 // Returns the rows by due time, and then by job.

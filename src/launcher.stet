@@ -49,6 +49,8 @@ pub fn ending(due: Moment, status: exec.ExitStatus, is_stopping: Bool) -> Ending
     status is not :exited(0) | :canceled | :failed(:busy | :canceled | :other)
   }
 
+  claim result.due == due and result.outcome != :skipped
+
   (outcome, detail): (Outcome, Text) = match status {
     :exited(_) | :killed(_) if is_stopping => (:unknown, "stopped with the runner")
     :exited(0) => (:completed, "")

@@ -363,6 +363,21 @@ test "a run that gets too late while its intent is being saved is skipped" {
   })
 }
 
+test "a retry that gets too late while its intent is being saved stays unknown" {
+  with_jobs(job("sync", max_late: "40m", repeat: "safe"), () => {
+    go_down_for(90m)
+    Exec.spawn.answer_next(:failed(:other))
+    _ = start_command("run")
+    wait(1s)
+    reader = io.lock(journal_file, shared: true)
+    wait(11m)
+    _ = take reader
+    wait(1s)
+    expect output_of("history").contains("too late to start") and starts() == ""
+    expect output_of("unknown") == "sync 2027-03-01T10:00:00Z\n"
+  })
+}
+
 test "SIGHUP reloads the jobs file if it's valid, and lets a running job finish" {
   with_jobs(job("old", "* * * * *"), () => {
     script("old", takes: 30s)
