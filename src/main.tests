@@ -774,6 +774,18 @@ test "a retry waits for a clock that was set back, and starts unless it's resolv
   ])
 }
 
+test "a retry is noticed within 5 s of the clock being put right" {
+  with_jobs(job("sync", repeat: "safe"), () => {
+    crash_during(["sync"])
+    move_clock(-1h)
+    _ = start_command("run")
+    wait(1s)
+    move_clock(1h)
+    wait(6s)
+    expect starts() == "sync 10:00, sync 10:00"
+  })
+}
+
 // The simulations below have due times from 10:00 to 14:00 on one day of the year, so that a jump
 // of the clock adds none.
 fn jobs_for_faults(cron: Str = "0 10-14 1 3 *", zone: Str = "UTC") -> Text {
