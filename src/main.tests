@@ -634,7 +634,7 @@ fn Story.play(edit self, step: Step) {
     :declare(name, declaration) => @declare(name, declaration)
     :set_behavior(behavior) => {
       @behavior = behavior
-      takes = if behavior == :hangs { 24h } else { 100ms }
+      takes = if behavior == :hangs { 24h } else { 1ms }
       code = if behavior == :completes { 0 } else { 1 }
       Exec.register("/bin/sh", Script { steps: [:sleep(takes)], code })
     }
@@ -648,7 +648,7 @@ fn Story.play(edit self, step: Step) {
 
   move_clock(at("00:30") + 1h * @hour - Clock.now())
   if @runner is not none {
-    wait(70s)  // A runner looks at its jobs at least once a minute.
+    wait(6s)  // A runner has 5 s to notice a change of the clock, and the rest to catch up.
     for edit model in @models { model.catch_up(@hour, @behavior) }
   }
 }
