@@ -17,11 +17,8 @@ import ./journal { Journal }
 import ./launcher
 import ./planner
 
-// A sleep doesn't notice a suspend or a change of the clock, so the clock is read this often.
+// A sleep doesn't notice a suspend or a change of the clock, so every job is looked at this often.
 const clock_check_interval = 5s
-
-// The jobs are looked at this often even if none is due, since the clock may have gone back.
-const longest_sleep = 1m
 
 // Without this, a safe job that the system keeps failing to start would fill the journal.
 const retry_delay = 10s
@@ -84,8 +81,11 @@ fn Runner.serve(
 
 // Waits for a command to exit, for the alarm or for a signal, and returns the signal if one came.
 fn Runner.wait(edit self, alarm: Moment?, signals: sockets.SignalQueue) -> unix.SignalKind? {
-  (_, _, signal) =
-    tasks.race(() => @commands.wait(), () => sleep_until(alarm), () => signals.next(longest_sleep))
+  (_, _, signal) = tasks.race(
+    () => @commands.wait(),
+    () => sleep_until(alarm),
+    () => signals.next(clock_check_interval),
+  )
   signal
 }
 
