@@ -284,6 +284,14 @@ test "of two people who resolve a run at once, only one succeeds" {
   })
 }
 
+test "a crashed run stays listed while the next runner starts" {
+  set_time_limit(120s)
+  with_jobs(job("bill"), () => {
+    crash_during(["bill"])
+    check_concurrent("once", "unknown")
+  })
+}
+
 test "a runner starts jobs on time, and catches up when the machine wakes" {
   with_jobs(job("poll", "*/2 * * * *", missed: "latest"), () => {
     script("poll")
