@@ -292,6 +292,16 @@ test "a crashed run stays listed while the next runner starts" {
   })
 }
 
+test "after a crash, a command gives the same answer at any point of a runner's start" {
+  set_time_limit(120s)
+  command = each("unknown", "history", "{resolve_bill} completed")
+  (first, second) = each(("once", command), (command, "once"))
+  with_jobs(job("mail") + job("bill"), () => {
+    crash_during(["mail", "bill"])
+    check_concurrent(first, second, reads: ["history"], busy: ["another runner"])
+  })
+}
+
 test "a runner starts jobs on time, and catches up when the machine wakes" {
   with_jobs(job("poll", "*/2 * * * *", missed: "latest"), () => {
     script("poll")
