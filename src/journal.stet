@@ -240,9 +240,14 @@ const lock_wait = 2s
 
 // A runner holds this lock for as long as it lives. It's on the folder, because someone might
 // delete a lock file that looked stale.
-pub fn lock_for_runner(folder: Path) -> io.Lock {
+pub fn lock_for_runner(folder: Path) -> io.Lock { lock_folder(folder, shared: false) }
+
+// Like `keep_runners_out`, but waits for one that's dying, and fails if one is still alive.
+pub fn wait_for_no_runner(folder: Path) -> io.Lock { lock_folder(folder, shared: true) }
+
+fn lock_folder(folder: Path, shared: Bool) -> io.Lock {
   io.make_private_folders(folder)
-  io.lock("{folder}/", lock_wait) catch io.Error { reason: :busy, .. } {
+  io.lock("{folder}/", lock_wait, shared) catch io.Error { reason: :busy, .. } {
     fail error.other("another runner, or a job that it started, is using {folder.display()}")
   }
 }
@@ -282,9 +287,14 @@ pub type Journal { file: Path, replay: Replay, bookmark: io.Bookmark? }
 
 pub fn Journal.open(folder: Path) -> Journal {
   var journal = Journal { file: "{folder}/journal", replay: Replay {}, bookmark: none }
-  turn = journal.take_turn()
-  journal.bookmark = turn.into_bookmark()
+  journal.refresh()
   journal
+}
+
+// Takes in what other processes have added.
+pub fn Journal.refresh(edit self) {
+  turn = @take_turn()
+  @bookmark = turn.into_bookmark()
 }
 
 pub fn Journal.accounts(self) -> read Map<Text, Account> { @replay.accounts }

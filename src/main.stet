@@ -62,7 +62,7 @@ claim never uses files except [
   io.File.lock,
   io.make_private_folders,
   launcher.start,
-  journal.Journal.open,
+  journal.Journal.refresh,
   journal.Journal.append,
 ]
 

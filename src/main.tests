@@ -2,6 +2,7 @@
 import exec { Script }
 import io
 import random
+import sim
 import tasks
 import server/scenarios {
   CommandResult, HostProcess, check_concurrent, move_clock, power_loss, read_file, run_command,
@@ -299,6 +300,28 @@ test "after a crash, a command gives the same answer at any point of a runner's 
   with_jobs(job("mail") + job("bill"), () => {
     crash_during(["mail", "bill"])
     check_concurrent(first, second, reads: ["history"], busy: ["another runner"])
+  })
+}
+
+test "a runner that comes and is killed at any point of another's start doesn't hold a job up" {
+  operation = each(1..=60)
+  with_jobs(job("bill"), () => {
+    script("bill", takes: 10s)
+    go_down_for(150m)
+    (result, _) = sim.pause_at_file_operation(
+      operation,
+      1m,
+      () => run_command("once"),
+      _ => {
+        other = start_command("run")
+        wait(3s)
+        if operation == 60 { expect other.exit_code() == 1 }  // So no point was left out.
+        other.signal(:kill)
+      },
+    )
+
+    expect result.exit_code == 0 and starts() == "bill 10:00, bill 11:00"
+    expect outcomes("bill") is ["unknown" | "completed", "completed"]
   })
 }
 

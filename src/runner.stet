@@ -41,10 +41,9 @@ pub type Mode = once | keep_running
 // Returns the signal that stopped it, if one did.
 pub fn run(folder: Path, jobs_file: Path, mode: Mode) -> unix.SignalKind? {
   declared = jobs.read(jobs_file)
-  lock = journal.lock_for_runner(folder)
   sockets.receive_signals([:term, :int, :hup], signals => {
-    var runner = Runner.new(folder, lock)
-    runner.record_crashed_runs()
+    (lock, opened) = take_over(folder)
+    var runner = Runner.new(folder, lock, opened)
     runner.adopt(declared)
     runner.serve(jobs_file, mode, signals) catch e {
       runner.commands.stop_all()
@@ -139,20 +138,37 @@ fn Runner.stop_commands(edit self) {
   }
 }
 
-fn Runner.new(folder: Path, lock: io.Lock) -> Runner {
+fn Runner.new(folder: Path, lock: io.Lock, take opened: Journal) -> Runner {
   shared_lock = match Exec.from_file(lock.file, 0) {
     :ok(conn) => conn
     :failed(cause) => fail io.error(folder, cause)
   }
 
-  Runner { lock: shared_lock, journal: Journal.open(folder), commands: Children<Text>.new(0) }
+  Runner { lock: shared_lock, journal: opened, commands: Children<Text>.new(0) }
 }
 
-// This runner holds the lock, so an intent with no result belongs to one that died.
-fn Runner.record_crashed_runs(edit self) {
-  for name in @journal.accounts().keys() {
-    job = @journal.account(name)
-    if job.is_running() { @record(name, :ended(Ending.of_crash(job.through))) }
+// Once a runner has its lock, the other commands take any run without a result to be going. So
+// crashes are recorded before that, and again after, in case another runner came and went.
+fn take_over(folder: Path) -> (io.Lock, Journal) {
+  no_runner = journal.wait_for_no_runner(folder)
+  var opened = Journal.open(folder)
+  record_crashed_runs(edit opened)
+  _ = take no_runner
+
+  lock = journal.lock_for_runner(folder)
+  opened.refresh()
+  record_crashed_runs(edit opened)
+  (lock, opened)
+}
+
+// Other runners have to be locked out, so that an intent with no result belongs to one that died.
+fn record_crashed_runs(edit opened: Journal) {
+  for name in opened.accounts().keys() {
+    job = opened.account(name)
+    crash: Event = :ended(Ending.of_crash(job.through))
+
+    // It's refused if someone else has just recorded it.
+    if job.is_running() and opened.append(name, crash) { log(name, describe(crash)) }
   }
 }
 
