@@ -4,9 +4,10 @@ import io
 import random
 import sim
 import tasks
+import tzdata
 import server/scenarios {
-  CommandResult, HostProcess, check_concurrent, move_clock, power_loss, read_file, run_command,
-  set_disk_fault, start_command, wait, write_file,
+  CommandResult, HostProcess, check_concurrent, move_clock, power_loss, read_file, remove_file,
+  run_command, set_disk_fault, start_command, wait, write_file,
 }
 
 import ./calendar { show }
@@ -149,6 +150,21 @@ test "a new calendar applies from when the runner sees it" {
     go_down_for(15m)
     run_once()
     expect starts() == "mail 10:00, mail 11:00, mail 11:20"
+  })
+}
+
+fn berlin_rules() -> List<u8> { tzdata.tzif("Europe/Berlin") else panic("it's built in") }
+
+test "jobs still run after an upgrade removes the system's posix/ zones" {
+  zone_file = "/usr/share/zoneinfo/posix/Europe/Berlin"
+  with_jobs(job("bill") + job("mail") + "zone = posix/Europe/Berlin", () => {
+    Exec.register("/bin/sh", Script {})
+    write_file(zone_file, berlin_rules())
+    go_down_for(90m)
+    remove_file(zone_file)
+    write_file(jobs_file, job("bill") + job("mail") + "zone = Europe/Berlin")
+    run_once()
+    expect starts() == "bill 10:00, mail 10:00"
   })
 }
 
