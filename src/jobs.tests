@@ -1,4 +1,5 @@
 import system { FakeDisk }
+import tzdata
 
 with Fs, Disk, FileInfo, FileControl = FakeDisk.new()
 
@@ -49,4 +50,20 @@ test "a mistake is reported with its line" {
 test "a damaged file is read or refused, without a panic" (position: u8, inserted: Text) {
   cut = Int(position) % backup.size
   _ = mistake_in("{backup[..cut]}{inserted}{backup[cut..]}")
+}
+
+// The journal keeps a zone's name for good, and no runner can start if it doesn't load.
+test "a zone that's accepted still loads once the system's files are gone" {
+  name = each("", "posix/", "local/") + each("Europe/Berlin", "US/Eastern", "posixrules", "Office")
+  rules = tzdata.tzif("Europe/Berlin") else panic("it's built in")
+  Fs.files["/usr/share/zoneinfo/{name}"] = rules
+  expect calendar.load_zone(name).offset_at(Moment.epoch()).seconds == 3600
+
+  is_accepted = mistake_in("{backup}\nzone = {name}") == "no mistake"
+  Fs.files.clear()
+  if is_accepted {
+    _ = calendar.load_zone(name)
+  } else {
+    expect calendar.load_zone(name) fails calendar.UnknownZone { .. }
+  }
 }
