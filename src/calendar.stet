@@ -35,9 +35,12 @@ UnknownZone is Shown {
 // Prefers the system's rules, which are kept up to date, to the copy that's built in.
 pub fn load_zone(name: Str) -> Zone {
   zone.parse_tzif(system.time_zone_named(name))
-    else tzdata.load(name)
+    else built_in_zone(name)
     else fail UnknownZone { name }
 }
+
+// Some systems have a second copy of each zone under posix/.
+pub fn built_in_zone(name: Str) -> Zone? { tzdata.load(name.trim_prefix("posix/")) }
 
 // The gap between one Moment and the next.
 pub const instant = 1us

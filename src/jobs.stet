@@ -142,8 +142,12 @@ fn Entry.cron(self) -> zone.Cron {
   cron
 }
 
+// The journal will need the zone for good, so it can't be one that only the system has.
 fn Entry.zone_name(self) -> Text {
-  _ = calendar.load_zone(@value) catch _ { fail @mistake("must be a name such as Europe/Berlin") }
+  if calendar.built_in_zone(@value) is none {
+    fail @mistake("must be a name such as Europe/Berlin")
+  }
+
   @value
 }
 
