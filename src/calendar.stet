@@ -11,6 +11,8 @@ import zone { Cron, Zone }
 pub data Calendar { cron: Cron, zone: Text }
 
 pub fn is_same(recorded: Calendar?, declared: Calendar?) -> Bool {
+  claim if result { recorded?.zone == declared?.zone }
+
   (some(a), some(b)) = (recorded, declared) else return recorded is none and declared is none
   "{a.cron}" == "{b.cron}" and a.zone == b.zone
 }

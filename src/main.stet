@@ -53,6 +53,13 @@ claim before journal.Journal.append(_, _, event) {
   }
 }
 
+// A run ends as completed or failed only on the word of an exit status, so never after a crash.
+claim before journal.Journal.append(_, _, event) {
+  if event is :ended(ending) and ending.outcome is :completed | :failed {
+    last launcher.ending returned seen and seen == ending
+  }
+}
+
 claim never uses exec.start except [launcher.start]
 
 // Apart from the jobs' own commands, only the journal changes a file's contents.
@@ -62,9 +69,15 @@ claim never uses files except [
   io.File.lock,
   io.make_private_folders,
   launcher.start,
-  journal.Journal.refresh,
-  journal.Journal.append,
+  io.open_appender,
+  io.Appender.add,
+  io.Appender.cut_to,
+  io.Appender.sync,
+  io.Appender.into_bookmark,
 ]
+
+claim never uses io.Appender.add except [journal.Journal.append]
+claim never uses io.Appender.cut_to except [journal.Journal.take_turn]
 
 // Runs periodic jobs, and catches up on those that were missed.
 data Options {

@@ -212,12 +212,13 @@ fn Runner.start_due_jobs(
 
 fn Runner.next_event(self, name: Str, until: Moment) -> Event? {
   // The planner is given this job's own account, timeline and policy, and a new clock reading.
-  claim before planner.next_event(job, timeline, policy, _, now) {
+  claim before planner.next_event(job, timeline, policy, horizon, now) {
     identical(job, @journal.account(name))
       and identical(@timelines.get(name), some(timeline))
       and policy == @declared.get(name)?.policy
       and last Clock.now returned reading
       and reading == now
+      and horizon == min(until, now)
   }
 
   claim last planner.next_event returned planned and identical(planned, result)
