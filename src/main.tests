@@ -565,6 +565,27 @@ test "two runners at once start each run once" {
   })
 }
 
+// This one is short, so that it gets through many orders of the runner's tasks.
+test "an exit, a due time and a signal that come together are each dealt with" {
+  with_jobs(job("bill", "* * * * *") + job("mail", "2 * * * *"), () => {
+    Exec.register("/bin/sh", Script { steps: [:sleep(1s)] })
+    run_once()
+    move_clock(at("09:02") - 1s - Clock.now())
+    simulate(only: [], () => {
+      sim.set_max_delay(20ms)
+      runner = start_command("run")
+      wait(1s)
+      runner.signal(:hup)
+      wait(10s)
+      stop(runner)
+      expect runner.exit_code() == 143 and runner.stderr().count("reloaded") == 1
+    })
+
+    expect Exec.start_settings.size == 3
+    expect outcomes("bill") == ["completed", "completed"] and outcomes("mail") == ["completed"]
+  })
+}
+
 test "with a full disk, nothing starts" {
   with_jobs(job("bill"), () => {
     script("bill")
