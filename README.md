@@ -68,13 +68,24 @@ error. A job's own failure shows in the log and the history, and not in the exit
 - No start or skip is saved unless the planner has just proposed it, from that job's own account,
   timeline and settings, and a new reading of the clock. That the runner keeps the timeline and the
   settings up to date is only tested.
+- No run is taken on unless the runner has looked for a signal since planning it, and found none.
+- No command starts more than `max_late` late, by a clock reading taken after its intent was saved
+  and logged. A suspend in the instant after that reading can still delay it.
+
+**Outcomes.**
+- A run ends as completed or failed only from an exit status, so never because of a crash. It's
+  completed exactly if that's 0 and the runner isn't stopping.
+- An exit that's seen while the runner is stopping is unknown, and a start that may have gone ahead
+  is never called failed. That the status is that job's own, and that the runner knows when it's
+  stopping, are only tested.
 
 **The planner.**
+It looks at the due times up to a moment that the runner gives it. That this is now, or for `once` the
+time that it began, is only tested.
 - Whenever an idle job has a due time waiting, there's a step for it. Apart from retries, each step
   begins with the first such time, and exactly counts the times that it skips or combines.
-- Nothing starts early or more than `max_late` late, and a declared job's times are skipped only if
-  they're later than that. That's as of the clock reading, so a slow disk, a suspend or a wait for
-  the journal's lock can make the command itself start later.
+- It proposes nothing early or more than `max_late` late, and skips a declared job's times only if
+  they're later than that, as of its clock reading.
 - `all` combines nothing, and `latest` runs only the newest time. A job's latest run is retried if
   it's unknown, safe and still useful, unless `latest` has a newer time to run.
 
@@ -96,16 +107,17 @@ after any moment, which is only tested. So is loading the right zone.
 - Each of a calendar's times is checked to be later than the last.
 
 Some losses can't be noticed: whole lines that go missing while no runner is alive, as when an old
-backup is restored, or zeros over the last lines that look like one torn line. Their runs may then
-be started again, even if they're unsafe.
+backup is restored, or damage to the end that looks like one torn line, as zeros or a lost final
+newline do. Their runs may then be started again, even if they're unsafe.
 
 ## What's only tested
-Reading the jobs file, the reports, how an exit status counts, what a command is given, and that the
-runner wakes on time, reloads, stops and records a crash.
+Reading the jobs file, the reports, what a command is given, and that the runner wakes on time, starts
+what the planner proposes, reloads, stops and records a crash.
 - Long random stories mix `run`, `once`, kills, power cuts, reloads, `resolve` and changes of the
   clock. After each step, the commands started, `history` and `unknown` have to match a plain model.
 - Simulations add kills, power cuts, failing disks and clock jumps in the middle of `once`, `run`, a
   reload, a `resolve`, and a clock that's being set back.
+- `unknown`, `history`, `resolve` and a second runner are tried at each point of a runner's start.
 - The calendars are compared with a model of a wall clock, at seven changes of the clocks.
 - The scripts in test/ use real processes and signals. They show that a killed runner's commands, and
   whatever a run leaves in the background, are gone before the next run starts.
