@@ -80,7 +80,7 @@ spec fn covered(event: Event) -> (Moment, Moment)? {
   }
 }
 
-// Returns the due time that an event says has completed or failed.
+// Returns the due time of a run that an event gives a known outcome.
 spec fn finished(event: Event) -> Moment? {
   if event is :ended(ending) | :resolved(ending) and ending.outcome != :unknown {
     ending.due
