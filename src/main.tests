@@ -6,8 +6,8 @@ import sim
 import tasks
 import tzdata
 import server/scenarios {
-  CommandResult, HostProcess, check_concurrent, move_clock, power_loss, read_file, remove_file,
-  run_command, set_disk_fault, start_command, wait, write_file,
+  CommandResult, HostProcess, check_concurrent, move_clock, power_loss, read_file, read_file_bytes,
+  remove_file, run_command, set_disk_fault, start_command, wait, write_file,
 }
 
 import ./calendar { show }
@@ -627,6 +627,78 @@ test "a damaged journal stops every command that reads it, and nothing starts" {
     expect run_command(command)
       == CommandResult { exit_code: 1, stderr: "catchup: the journal is damaged at line 2\n" }
     expect starts() == "bill 10:00"
+  })
+}
+
+fn saved_journal() -> List<u8> {
+  read_file_bytes(journal_file) else panic("there's no journal")
+}
+
+// The command has to exit with 1, give the way out, start nothing and leave the journal as it is.
+fn expect_refusal(command: Str) {
+  (found, started) = (read_file_bytes(journal_file), starts())
+  result = run_command(command)
+  expect result.exit_code == 1 and result.stdout == ""
+  expect ["is damaged", "has lost records"].any(why => result.stderr.contains("the journal {why}"))
+  expect result.stderr.contains("move the state folder aside")
+  expect read_file_bytes(journal_file) == found and starts() == started
+}
+
+test "zeros over the journal's last lines don't get its runs repeated" {
+  with_jobs(job("bill"), () => {
+    script("bill")
+    go_down_for(150m)
+    first_line = saved_journal()
+    run_once()
+    zeros = List.filled(saved_journal().size - first_line.size, u8(0))
+    write_file(journal_file, first_line + zeros)
+    expect_refusal("once")
+    expect_refusal("history")
+  })
+}
+
+// An earlier version left this journal and no other file. It has two missed times.
+const old_journal = [
+  `820370d3 {"at":"1970-01-01T00:00:00Z","job":"diary","event":{"scheduled":`,
+  `{"from":"2019-06-01T00:00:00Z","calendar":{"cron":"0 0 1 1 *","zone":"UTC"}}}}`,
+  "\n",
+  `30cacf65 {"at":"1970-01-01T00:00:00Z","job":"diary","event":{"scheduled":`,
+  `{"from":"2021-06-01T00:00:00Z"}}}`,
+  "\n",
+].join("")
+
+const old_intent = [
+  `e5aa3dad {"at":"1970-01-01T00:00:00Z","job":"diary","event":{"started":`,
+  `{"due":"2020-01-01T00:00:00Z","repeat":"unsafe"}}}`,
+  "\n",
+].join("")
+
+fn due_times_started() -> List<Text> { Exec.start_settings.map(start => start.env[1].value) }
+
+test "an old journal with a torn intent opens, and is protected from then on" {
+  with_jobs(job("diary", "0 0 1 1 *"), () => {
+    script("diary")
+    write_file(journal_file, old_journal + old_intent[..50])
+    run_once()
+    expect due_times_started() == ["2020-01-01T00:00:00Z", "2021-01-01T00:00:00Z"]
+
+    for damaged in [old_journal + "\u{0}".repeat(40), old_journal, ""] {
+      write_file(journal_file, damaged)
+      for command in ["once", "unknown", "history"] { expect_refusal(command) }
+    }
+
+    expect output_of("--state fresh once") == "" and due_times_started().size == 2
+  })
+}
+
+test "an old journal with a torn result opens, and its run is unknown" {
+  torn = `004a8f5f {"at":"1970-01-01T00:00:00Z","job":"diary","event":`
+  with_jobs(job("diary", "0 0 1 1 *"), () => {
+    script("diary")
+    write_file(journal_file, old_journal + old_intent + torn)
+    run_once()
+    expect due_times_started() == ["2021-01-01T00:00:00Z"]
+    expect output_of("unknown") == "diary 2020-01-01T00:00:00Z\n"
   })
 }
 
