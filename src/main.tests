@@ -17,6 +17,7 @@ import ./samples { at }
 with scenarios
 
 const jobs_file = "/home/ann/.config/catchup/jobs.conf"
+const state_folder = "/home/ann/.local/state/catchup"
 const journal_file = "/home/ann/.local/state/catchup/journal"
 
 // Declares a job whose command is its name.
@@ -699,6 +700,107 @@ test "an old journal with a torn result opens, and its run is unknown" {
     run_once()
     expect due_times_started() == ["2021-01-01T00:00:00Z"]
     expect output_of("unknown") == "diary 2020-01-01T00:00:00Z\n"
+  })
+}
+
+// Each number is taken modulo the journal's size, or its number of lines.
+type Damage =
+  | deleted
+  | cut_to(size: u16)
+  | zeroed_from(u16)
+  | byte_changed(u16, to: u8)
+  | older_copy(lines: u16)
+  | line_removed(u16)
+  | another_journal
+
+fn Damage.apply(self, take journal: List<u8>, another: [u8]) -> List<u8>? {
+  var lines = journal[..journal.size - 1].split('\n').map(line => line + ['\n'])
+  match self {
+    :deleted => return none
+    :cut_to(size) => journal.truncate(Int(size) % journal.size)
+    :zeroed_from(from) => for index in Int(from) % journal.size..journal.size { journal[index] = 0 }
+    :byte_changed(index, to) => journal[Int(index) % journal.size] = to
+    :older_copy(count) => return lines[..Int(count) % lines.size].join([])
+    :line_removed(index) => {
+      _ = lines.remove(Int(index) % lines.size)
+      return lines.join([])
+    }
+    :another_journal => return copy another
+  }
+
+  journal
+}
+
+fn through_last_intent(journal: [u8]) -> [u8] {
+  var end = 0, intent_end = 0
+  for line in journal.split('\n') {
+    end += line.size + 1
+    if line.contains(`"started"`) { intent_end = end }
+  }
+
+  journal[..intent_end]
+}
+
+// What happened after the last command started. With `upgraded`, an old version made the runs, and
+// this one has only opened the journal.
+type Sequel = finished | killed | power_cut | still_going | upgraded
+
+fn check_damage(damage: Damage, sequel: Sequel) {
+  with_jobs(job("bill"), () => {
+    script("bill", takes: 2s)
+    go_down_for(150m)
+    runner = start_command("once")
+    wait(if sequel is :finished | :upgraded { 5s } else { 3s })
+    whole = saved_journal()
+    match sequel {
+      :killed => runner.signal(:kill)
+      :power_cut => power_loss()
+      :upgraded => {
+        io.remove_tree(state_folder)
+        write_file(journal_file, whole)
+        run_once()
+      }
+      :finished | :still_going => {}
+    }
+
+    another = old_journal + "{old_journal.lines()[1]}\n".repeat(9)
+    damaged = damage.apply(whole, another)
+    if damaged is some(bytes) { write_file(journal_file, bytes) } else { remove_file(journal_file) }
+    wait(2s)
+
+    if damaged?.starts_with(through_last_intent(whole)) == true {
+      _ = run_command("once")  // It may refuse, or take the loss for a crash.
+    } else {
+      expect read_file_bytes(journal_file) == damaged
+      expect sequel != :still_going or runner.exit_code() == 1
+      for command in ["run", "once", "status", "history", "unknown", "{resolve_bill} failed"] {
+        expect_refusal(command)
+      }
+    }
+
+    expect starts() == "bill 10:00, bill 11:00"
+    io.rename(state_folder, "/home/ann/aside")
+    go_down_for(1h)
+    run_once()
+    expect starts() == "bill 10:00, bill 11:00, bill 12:00"
+  })
+}
+
+test "whatever happens to the journal, no unsafe run is started twice" (
+  damage: Damage,
+  sequel: Sequel,
+) {
+  set_time_limit(120s)
+  check_damage(damage, sequel)
+}
+
+test "one zero or a lost newline in the journal's last intent is refused once its command began" {
+  with_jobs(job("bill"), () => {
+    crash_during(["bill"])
+    var bytes = saved_journal()
+    if each(false, true) { bytes[bytes.size - 20] = 0 } else { _ = bytes.pop() }
+    write_file(journal_file, bytes)
+    expect_refusal("once")
   })
 }
 
