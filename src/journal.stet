@@ -1,5 +1,6 @@
 // The file that remembers every event. Each line is a checksum and a record in JSON, and is synced
-// before the next is added, so a crash can tear only the last one.
+// before the next is added, so a crash can tear only the last one. An intent is also noted in the
+// checkpoint before its command starts, so that losing it can't pass for a crash.
 import crc
 import error
 import io
@@ -7,6 +8,7 @@ import json { Json }
 import system
 import ./account { Account, Ending, Event }
 import ./calendar
+import ./checkpoint { Checkpoint, way_out }
 
 pub data Record { at: Moment, job: Text, event: Event }
 
@@ -17,8 +19,8 @@ pub type Unusable = damaged(line_number: Int) | shortened
 Unusable is Shown {
   fn text(self) -> LogLine {
     match self {
-      :damaged(line_number) => "the journal is damaged at line {line_number}"
-      :shortened => "the journal lost records while it was in use"
+      :damaged(line_number) => "the journal is damaged at line {line_number}; {way_out}"
+      :shortened => "the journal has lost records; {way_out}"
     }
   }
 }
@@ -104,6 +106,8 @@ type Replay {
   end: Size = 0,
   line_count: Int = 0,
   crc: u32 = 0,  // of all those lines
+  last_intent: Checkpoint? = none,
+  awaited: Checkpoint? = none,  // a saved checkpoint that the lines have yet to reach
   text: ProofOnly<List<u8>> = proof_only([]),
 }
   claim is_whole(@text) and @end == @text.size
@@ -125,6 +129,12 @@ proof fn one_more_line(text: [u8], line: [u8], job: Str) {
 // A job that has no records has an empty account.
 fn Replay.account(self, job: Str) -> read Account { @accounts.get(job) else no_account }
 
+// The checkpoint is compared with the very lines that are replayed, since the file could change
+// between two readings.
+fn Replay.look_out_for(edit self, saved: Checkpoint?) {
+  @awaited = if saved == @last_intent { none } else { saved }
+}
+
 // This is the only way that an account changes, for a writer as for a reader. It returns none if
 // the line isn't a record, or the job's account refuses it.
 fn Replay.add(edit self, line: [u8]) -> Record? {
@@ -143,6 +153,11 @@ fn Replay.add(edit self, line: [u8]) -> Record? {
   @end += line.size + 1
   @line_count += 1
   @crc = crc.crc32(crc.crc32(@crc, line), "\n")
+  if record.event is :started(_) {
+    @last_intent = Checkpoint { size: @end, crc: @crc }
+    if @awaited == @last_intent { @awaited = none }
+  }
+
   record
 }
 
@@ -262,15 +277,19 @@ pub data Snapshot { accounts: Map<Text, Account>, is_runner_alive: Bool }
 // Passes each event to `visit` with its job's name, and changes nothing. If no runner is alive, a
 // run that has no result is ended as unknown, just as the next runner will record it.
 pub fn read(folder: Path, visit: fn(Str, Event)) -> Snapshot {
+  // A writer saves the checkpoint after the journal, so it's read before.
+  saved = checkpoint.read(folder)
   file = io.open("{folder}/journal") catch io.Error { reason: :missing, .. } {
+    if saved is not none { fail Unusable.shortened }
     return Snapshot { accounts: Map(), is_runner_alive: false }
   }
 
   // This keeps writers out, so no run can start or end between the two looks that follow.
   file.lock(shared: true)
   is_runner_alive = keep_runners_out(folder) is none
-  var replay = Replay {}
+  var replay = Replay { awaited: saved }
   replay.read_on(file, record => visit(record.job, record.event))
+  if replay.awaited is not none { fail Unusable.shortened }
   var snapshot = Snapshot { accounts: take replay.accounts, is_runner_alive }
   if is_runner_alive { return snapshot }
 
@@ -283,10 +302,10 @@ pub fn read(folder: Path, visit: fn(Str, Event)) -> Snapshot {
 }
 
 // The journal, open for adding. Other processes may add to it too, between this one's turns.
-pub type Journal { file: Path, replay: Replay, bookmark: io.Bookmark? }
+pub type Journal { folder: Path, replay: Replay, bookmark: io.Bookmark? }
 
 pub fn Journal.open(folder: Path) -> Journal {
-  var journal = Journal { file: "{folder}/journal", replay: Replay {}, bookmark: none }
+  var journal = Journal { folder, replay: Replay {}, bookmark: none }
   journal.refresh()
   journal
 }
@@ -331,16 +350,34 @@ pub fn Journal.append(edit self, job: Str, event: Event) -> Bool {
   claim after io.Appender.add(_, _) returned _ { io.Appender.sync called }
   claim if succeeds { io.Appender.sync never failed }
 
+  // An intent counts as saved only once the checkpoint covers it, and all that came before it.
+  claim if succeeds and result and event is :started(_) {
+    last checkpoint.save(_, reached) returned _
+      and reached.size == @replay.end
+      and reached.crc == @replay.crc
+  }
+
+  // The checkpoint never gets ahead of the disk, where a power cut would then look like damage.
+  claim before checkpoint.save(_, _) {
+    io.Appender.sync returned _
+      and after io.Appender.add(_, _) returned _ { io.Appender.sync returned _ }
+  }
+
   var turn = @take_turn()
   line = encode(Record { at: Clock.now(), job, event })
   is_accepted = @replay.add(line) is not none
   if is_accepted {
     turn.add(line + "\n")
     turn.sync()
+    if event is :started(_) { @save_checkpoint() }
   }
 
   @bookmark = turn.into_bookmark()
   is_accepted
+}
+
+spec fn has_reached_checkpoint() -> Bool {
+  any Replay.read_on(replay, _, _) returned _ { replay.awaited is none }
 }
 
 // Locks the file, and catches up with whatever has happened to it.
@@ -355,16 +392,33 @@ fn Journal.take_turn(edit self) -> io.Appender {
     every io.open_appender returned opened { opened.change is :grown(_) or replay.end == 0 }
   }
 
-  var turn = io.open_appender(@file, @bookmark.take())
-  if turn.change is :same { return turn }
+  // Nothing is cut off, or put in the checkpoint, while the journal lacks part of the saved one.
+  claim before io.Appender.cut_to(_, _) { has_reached_checkpoint() }
+  claim before checkpoint.save(_, _) { has_reached_checkpoint() and io.Appender.sync returned _ }
 
-  has_lost_records = turn.change is :other and not @replay.is_start_of(turn.file)
-  if turn.change is :other { @replay = Replay {} }
+  // Opening a journal that has been deleted would create an empty one.
+  file: Path = "{@folder}/journal"
+  if checkpoint.read(@folder) is not none and io.stat(file) is none { fail Unusable.shortened }
+
+  var turn = io.open_appender(file, @bookmark.take())
+  saved = checkpoint.read(@folder)  // Another writer may have moved it on during the wait.
+  if turn.change is :same and saved == @replay.last_intent { return turn }
+
+  has_lost_records = turn.change is not :grown(_) and not @replay.is_start_of(turn.file)
+  if turn.change is not :grown(_) { @replay = Replay {} }
+  @replay.look_out_for(saved)
   @replay.read_on(turn.file, _ => {})
-  if has_lost_records { fail Unusable.shortened }
+  if has_lost_records or @replay.awaited is not none { fail Unusable.shortened }
 
-  // A writer that was killed may have left its last line torn, or whole but not yet synced.
+  // A writer that was killed may have left its last line torn, or whole but not yet synced, or not
+  // yet in the checkpoint. An older version left no checkpoint at all.
   turn.cut_to(@replay.end)
   turn.sync()
+  if saved != @replay.last_intent { @save_checkpoint() }
   turn
+}
+
+// Call this only during a turn, and once the journal is synced.
+fn Journal.save_checkpoint(self) {
+  checkpoint.save(@folder, @replay.last_intent else panic("the journal has an intent"))
 }

@@ -34,13 +34,17 @@ test "a writer sees another's records, and a refused event isn't saved" {
   expect io.read_text("state/journal").count("\n") == 5
 }
 
-test "a torn last line is cut off" (lost: u8, is_zeroed: Bool) {
+test "a torn last line is cut off, unless the checkpoint has it" (lost: u8, is_zeroed: Bool) {
   var bytes = save_three_lines()
   torn_size = 1 + Int(lost) % 100
   torn_from = bytes.size - torn_size
   if is_zeroed { bytes[torn_from] = 0 } else { bytes.truncate(torn_from) }
   io.save("state/journal", bytes)
+  expect Journal.open("state") fails Unusable(:shortened)
 
+  // A crash that tore this intent would have left the checkpoint at the one before.
+  first_line = bytes[..(bytes.find('\n') else panic("it's whole")) + 1]
+  checkpoint.save("state", Checkpoint { size: first_line.size, crc: crc.crc32(0, first_line) })
   expect saved_account().through == at("10:00")
   var journal = Journal.open("state")
   expect journal.append("mail", started("12:00", :unsafe))
@@ -173,6 +177,34 @@ test "a writer notices that a record was replaced, even if the journal is no sho
   other = encode(Record { at: Clock.now(), job: "another-job", event: started("11:00", :unsafe) })
   io.save("state/journal", "{lines[0]}\n{lines[1]}\n{other}\n")
   expect journal.append("mail", started("11:00", :unsafe)) fails Unusable(:shortened)
+}
+
+test "a journal of the same size with another intent has lost records" {
+  lines = (save_three_lines().into_text() else panic("it's JSON")).lines()
+  other = encode(Record { at: Clock.now(), job: "sync", event: started("11:00", :unsafe) })
+  expect other.size == lines[2].size
+  io.save("state/journal", "{lines[0]}\n{lines[1]}\n{other}\n")
+  expect Journal.open("state") fails Unusable(:shortened)
+}
+
+test "a writer notices the loss of another's intent that it never saw" {
+  before = save_three_lines()
+  var journal = Journal.open("state"), other = Journal.open("state")
+  expect other.append("sync", started("11:00", :unsafe))
+  io.open_to_write("state/journal").resize(before.size)
+  expect journal.append("sync", started("11:00", :unsafe)) fails Unusable(:shortened)
+}
+
+test "a checkpoint that's missing is saved again, and one that's damaged is an error" {
+  _ = save_three_lines()
+  saved = io.read("state/checkpoint")
+  var journal = Journal.open("state")
+  io.remove("state/checkpoint")
+  expect journal.append("mail", ended("11:00", :completed))
+  expect io.read("state/checkpoint") == saved
+
+  io.save("state/checkpoint", saved[..each(0, 10)])
+  expect Journal.open("state") fails checkpoint.Damaged {}
 }
 
 test "a writer carries on with a copy of the journal that has all its records" {

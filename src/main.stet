@@ -6,6 +6,7 @@ import settings
 import sockets
 import system
 import time
+import ./checkpoint
 import ./jobs { Job }
 import ./journal
 import ./launcher
@@ -62,13 +63,14 @@ claim before journal.Journal.append(_, _, event) {
 
 claim never uses exec.start except [launcher.start]
 
-// Apart from the jobs' own commands, only the journal changes a file's contents.
+// Apart from the jobs' own commands, only the journal and its checkpoint change a file's contents.
 claim never uses files except [
   files.read,
   io.lock,
   io.File.lock,
   io.make_private_folders,
   launcher.start,
+  checkpoint.save,
   io.open_appender,
   io.Appender.add,
   io.Appender.cut_to,
@@ -78,6 +80,7 @@ claim never uses files except [
 
 claim never uses io.Appender.add except [journal.Journal.append]
 claim never uses io.Appender.cut_to except [journal.Journal.take_turn]
+claim never uses checkpoint.save except [journal.Journal.append, journal.Journal.take_turn]
 
 // Runs periodic jobs, and catches up on those that were missed.
 data Options {

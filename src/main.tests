@@ -625,8 +625,12 @@ test "a damaged journal stops every command that reads it, and nothing starts" {
     go_down_for(1h)
     saved = read_file(journal_file) else panic("a runner has written it")
     write_file(journal_file, saved.replace("unsafe", "safe"))
-    expect run_command(command)
-      == CommandResult { exit_code: 1, stderr: "catchup: the journal is damaged at line 2\n" }
+    way_out = "move the state folder aside, and every job starts afresh from then"
+    expect run_command(command) == CommandResult {
+      exit_code: 1,
+      stderr: "catchup: the journal is damaged at line 2; {way_out}\n",
+    }
+
     expect starts() == "bill 10:00"
   })
 }
@@ -801,6 +805,26 @@ test "one zero or a lost newline in the journal's last intent is refused once it
     if each(false, true) { bytes[bytes.size - 20] = 0 } else { _ = bytes.pop() }
     write_file(journal_file, bytes)
     expect_refusal("once")
+  })
+}
+
+test "a runner recovers unaided from a kill or a power cut at any point, even in an old folder" {
+  set_time_limit(120s)
+  (operation, is_power_cut) = (each(1..=200), each(false, true))
+  with_jobs(job("diary", "0 0 1 1 *"), () => {
+    script("diary")
+    write_file(journal_file, old_journal + old_intent + "004a8f")
+    (_, crash) = sim.pause_at_file_operation(
+      operation,
+      1m,
+      () => run_command("once"),
+      runner => if is_power_cut { power_loss() } else { sim.kill(runner) },
+    )
+
+    if operation == 200 { expect crash is none }  // So no point was left out.
+    run_once()
+    expect due_times_started() is [] | ["2021-01-01T00:00:00Z"]
+    expect outcomes("diary") is ["unknown", "unknown" | "completed"]
   })
 }
 
