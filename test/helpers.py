@@ -1,6 +1,7 @@
 """Shared by the scripts here, which run the built program, $PROGRAM, in an empty folder."""
 import json
 import os
+import shutil
 import subprocess
 import time
 import zlib
@@ -20,7 +21,8 @@ def record(job, event):
 
 def set_up(jobs, calendar, since):
     """Declares jobs, and writes the journal of a machine that has been off from the time `since`."""
-    os.makedirs("state", mode=0o700, exist_ok=True)
+    shutil.rmtree("state", ignore_errors=True)
+    os.mkdir("state", mode=0o700)
     era = {"from": stamp(since), "calendar": {"cron": calendar, "zone": "UTC"}}
     with open("jobs.conf", "w") as jobs_file, open("state/journal", "w") as journal:
         for name, changes in jobs.items():
