@@ -8,7 +8,7 @@ import sys
 import time
 
 sys.dont_write_bytecode = True
-from helpers import COMMAND, history, run, set_up_daily
+from helpers import COMMAND, history, record, run, set_up_daily, stamp
 
 
 def wait_for_line(name):
@@ -98,8 +98,39 @@ def test_shutdown_that_signals_every_process():
         assert history(name) == [("unknown", 1)], history(name)
 
 
+def bytes_read(process):
+    return int(pathlib.Path(f"/proc/{process.pid}/io").read_text().split()[1])
+
+
+def test_suspended_report():
+    set_up_daily({"bill": dict(command="echo > going; sleep 60")}, days_missed=1)
+    with open("state/journal", "a") as journal:
+        for minute in range(1, 100_001):
+            due = stamp(minute * 60)
+            journal.write(record("poll", {"started": {"due": due, "repeat": "unsafe"}}))
+            journal.write(record("poll", {"ended": {"due": due, "outcome": "completed"}}))
+    runner = subprocess.Popen(COMMAND + ["run"])
+    try:
+        wait_for_line("going")
+        report = subprocess.Popen(COMMAND + ["history", "bill"], stdout=subprocess.PIPE, text=True)
+        try:
+            while bytes_read(report) < 1_000_000:
+                assert report.poll() is None
+            report.send_signal(signal.SIGSTOP)
+            runner.terminate()
+            assert runner.wait(12) == -signal.SIGTERM
+            report.send_signal(signal.SIGCONT)
+            rows = report.communicate(timeout=30)[0]
+            assert "running" in rows or "stopped with the runner" in rows, rows
+        finally:
+            report.kill()
+    finally:
+        runner.kill()
+
+
 test_outcomes()
 test_killed_runner()
 test_leftovers_end_before_the_next_run()
 test_sigterm()
 test_shutdown_that_signals_every_process()
+test_suspended_report()
