@@ -277,6 +277,10 @@ pub data Snapshot { accounts: Map<Text, Account>, is_runner_alive: Bool }
 // Passes each event to `visit` with its job's name, and changes nothing. If no runner is alive, a
 // run that has no result is ended as unknown, just as the next runner will record it.
 pub fn read(folder: Path, visit: fn(Str, Event)) -> Snapshot {
+  // The only lock that it tries is one that it can't get while a runner is going.
+  claim never uses io.File.lock except [keep_runners_out]
+  claim never uses files except [files.read, keep_runners_out]
+
   // A writer saves the checkpoint after the journal, so it's read before.
   saved = checkpoint.read(folder)
   file = io.open("{folder}/journal") catch io.Error { reason: :missing, .. } {

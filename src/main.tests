@@ -828,6 +828,49 @@ test "a runner recovers unaided from a kill or a power cut at any point, even in
   })
 }
 
+// Suspends a report at each of its file operations in turn, while `meanwhile` runs. That returns
+// what the same report printed in each state that came about, and this one has to match one of
+// them.
+fn check_suspended_report(command: Str, meanwhile: concurrent fn() -> List<Text>) {
+  operation = each(1..=30)
+  at_first = output_of(command)
+  (report, later) =
+    sim.pause_at_file_operation(operation, 1h, () => run_command(command), _ => meanwhile())
+  if operation == 1 { expect later is not none }
+  if operation == 30 { expect later is none }  // So no point was left out.
+  expect report.exit_code == 0
+  expect report.stdout == at_first or later?.has(report.stdout) == true
+}
+
+test "a report that's suspended at any point delays nothing, and shows a state that held" {
+  set_time_limit(120s)
+  command = each("status", "history", "unknown")
+  with_jobs(job("bill") + job("stuck") + "timeout = 25s", () => {
+    script("bill", takes: 10s)
+    script("stuck", takes: 1h)
+    go_down_for(150m)
+    runner = start_command("run")
+    wait(1s)
+    check_suspended_report(command, () => {
+      runner.signal(:cont)  // The pause began for every process.
+      var held = List<Text>()
+      for (pause, news) in [
+        (10s, "bill: started 2027-03-01T11"),
+        (10s, "bill: completed 2027-03-01T11"),
+        (5s, "stuck: failed 2027-03-01T10"),
+      ] {
+        wait(pause)
+        expect runner.stderr().contains(news)
+        held.push(output_of(command))
+      }
+
+      runner.signal(:term)
+      expect runner.wait_for_exit(1s) == 143
+      held + [output_of(command)]
+    })
+  })
+}
+
 // The rest of these tests count hours from the midnight that their first day begins with.
 fn hour_of(text: Str) -> Int {
   since_midnight = (time.parse(text) else panic("{text} isn't a time")) - at("00:00")
