@@ -18,7 +18,9 @@ pub const way_out: LogLine = "move the state folder aside, and every job starts 
 
 // Returns none before the first intent, and in a folder that only older versions have used.
 pub fn read(folder: Path) -> Checkpoint? {
-  saved = io.read("{folder}/checkpoint") catch io.Error { reason: :missing, .. } { return none }
+  // `io.read` and `read_all` have time limits, which a suspended report could run into.
+  file = io.open("{folder}/checkpoint") catch io.Error { reason: :missing, .. } { return none }
+  saved = file.read_exact(0, file.size()) else fail Damaged {}
   json.decode_saved<Checkpoint>(saved) catch _ { fail Damaged {} }
 }
 

@@ -200,7 +200,11 @@ fn Replay.read_on(edit self, file: io.File, visit: fn(Record)) {
 fn Replay.is_start_of(self, file: io.File) -> Bool {
   if file.size() < @end { return false }
   var found: u32 = 0
-  file.read_with(max_bytes: @end, piece => { found = crc.crc32(found, piece) })
+  file.read_with(max_bytes: @end, piece => { found = crc.crc32(found, piece) }) catch e {
+    if file.size() < @end { return false }  // It was cut meanwhile.
+    fail e
+  }
+
   found == @crc
 }
 
@@ -274,26 +278,51 @@ pub fn keep_runners_out(folder: Path) -> io.Lock? {
 
 pub data Snapshot { accounts: Map<Text, Account>, is_runner_alive: Bool }
 
+pub fn read(folder: Path) -> Snapshot {
+  loop {
+    if try_read(folder, (_, _) => {}) is some(snapshot) { return snapshot }
+  }
+}
+
 // Passes each event to `visit` with its job's name, and changes nothing. If no runner is alive, a
 // run that has no result is ended as unknown, just as the next runner will record it.
-pub fn read(folder: Path, visit: fn(Str, Event)) -> Snapshot {
+//
+// Writers carry on meanwhile. It returns none if what it has read no longer stands, as when a torn
+// end has been written over. The caller then has to forget those events, and try again.
+pub fn try_read(folder: Path, visit: fn(Str, Event)) -> Snapshot? {
   // The only lock that it tries is one that it can't get while a runner is going.
   claim never uses io.File.lock except [keep_runners_out]
   claim never uses files except [files.read, keep_runners_out]
 
   // A writer saves the checkpoint after the journal, so it's read before.
-  saved = checkpoint.read(folder)
-  file = io.open("{folder}/journal") catch io.Error { reason: :missing, .. } {
-    if saved is not none { fail Unusable.shortened }
+  var replay = Replay { awaited: checkpoint.read(folder) }
+  path: Path = "{folder}/journal"
+  file = io.open(path) catch io.Error { reason: :missing, .. } {
+    if replay.awaited is not none { fail Unusable.shortened }
     return Snapshot { accounts: Map(), is_runner_alive: false }
   }
 
-  // This keeps writers out, so no run can start or end between the two looks that follow.
-  file.lock(shared: true)
-  is_runner_alive = keep_runners_out(folder) is none
-  var replay = Replay { awaited: saved }
-  replay.read_on(file, record => visit(record.job, record.event))
+  // The lines only go with the look at the runner if the file stood still for both. Each round
+  // reads just what's new, so it soon fits between two of a runner's writes.
+  opened = file.stat()
+  var seen = opened, is_runner_alive = false
+  loop {
+    is_runner_alive = keep_runners_out(folder) is none
+    replay.read_on(file, record => visit(record.job, record.event)) catch e {
+      if file.stat() != seen { return none }
+      fail e
+    }
+
+    latest = try io.stat(path)
+    if not latest.is_same_file(opened) { return none }
+    if latest == seen { break }
+    seen = latest
+  }
+
+  // A writer whose sync fails takes its line back.
+  if seen != opened and not replay.is_start_of(file) { return none }
   if replay.awaited is not none { fail Unusable.shortened }
+
   var snapshot = Snapshot { accounts: take replay.accounts, is_runner_alive }
   if is_runner_alive { return snapshot }
 

@@ -214,3 +214,19 @@ test "a writer carries on with a copy of the journal that has all its records" {
   io.save("state/journal", io.read("state/journal"))
   expect journal.append("mail", ended("11:00", :completed))
 }
+
+test "a reader starts again if a torn end is written over when it has read part of it" {
+  io.save("state/journal", save_three_lines() + List.filled(100_000, u8(0)))
+
+  // The file ends up either shorter or longer than it was.
+  ending = Ending { due: at("11:00"), outcome: :failed, detail: "x".repeat(each(1, 70_000)) }
+  var is_first = true
+  snapshot = try_read("state", (_, _) => if replace(edit is_first, false) {
+    var journal = Journal.open("state")
+    expect journal.append("sync", started("11:00", :unsafe))
+    for job in ["mail", "sync"] { expect journal.append(job, :ended(ending)) }
+  })
+
+  expect snapshot is none
+  expect read("state").accounts.map((_, job) => job.unknown.size) == [0, 0]
+}

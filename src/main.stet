@@ -116,9 +116,7 @@ fn Options.state_folder(self) -> Path {
     else fail settings.invalid("HOME", "it isn't set, so pass --state")
 }
 
-fn Options.snapshot(self) -> journal.Snapshot {
-  journal.read(@state_folder(), (_, _) => {})
-}
+fn Options.snapshot(self) -> journal.Snapshot { journal.read(@state_folder()) }
 
 fn run_jobs(options: Options, mode: runner.Mode) {
   stopped_by = runner.run(options.state_folder(), options.jobs_file(), mode)

@@ -388,11 +388,11 @@ test "a runner that's told to stop while it reads the journal starts nothing" {
   with_jobs(job("bill"), () => {
     script("bill")
     go_down_for(90m)
-    reader = io.lock(journal_file, shared: true)
+    resolver = io.lock(journal_file)
     runner = start_command(each("run", "once"))
     wait(1s)
     runner.signal(:term)
-    _ = take reader
+    _ = take resolver
     expect runner.wait_for_exit(11s) == 143 and starts() == ""
 
     run_once()
@@ -411,7 +411,7 @@ test "a run that gets too late while its intent is being saved is skipped" {
       wait(70s)
       set_disk_fault(:ok)
     } else {
-      _reader = io.lock(journal_file, shared: true)
+      _resolver = io.lock(journal_file)
       wait(70s)
     }
 
@@ -427,9 +427,9 @@ test "a retry that gets too late while its intent is being saved stays unknown" 
     Exec.spawn.answer_next(:failed(:other))
     _ = start_command("run")
     wait(1s)
-    reader = io.lock(journal_file, shared: true)
+    resolver = io.lock(journal_file)
     wait(11m)
-    _ = take reader
+    _ = take resolver
     wait(1s)
     expect output_of("history").contains("too late to start") and starts() == ""
     expect output_of("unknown") == "sync 2027-03-01T10:00:00Z\n"
@@ -867,6 +867,53 @@ test "a report that's suspended at any point delays nothing, and shows a state t
       runner.signal(:term)
       expect runner.wait_for_exit(1s) == 143
       held + [output_of(command)]
+    })
+  })
+}
+
+test "a suspended report doesn't call the journal damaged when a runner writes over a torn end" {
+  set_time_limit(120s)
+  command = each("history", "unknown")
+  torn = each("", "004a8f", "\u{0}".repeat(30) + "\n")
+  with_jobs(job("diary", "0 0 1 1 *"), () => {
+    script("diary", takes: 1m)
+    write_file(journal_file, old_journal + old_intent + torn)
+    check_suspended_report(command, () => {
+      _ = start_command("run")
+      wait(10s)
+      [output_of(command)]
+    })
+  })
+}
+
+test "a suspended report doesn't call a run unknown that finished in a copy of the journal" {
+  with_jobs(job("bill"), () => {
+    script("bill", takes: 10s)
+    go_down_for(90m)
+    runner = start_command("once")
+    wait(1s)
+    check_suspended_report("unknown", () => {
+      runner.signal(:cont)
+      io.save(journal_file, saved_journal())
+      expect runner.wait_for_exit(1m) == 0
+      [output_of("unknown")]
+    })
+  })
+}
+
+// A writer whose sync fails takes its line back in this way.
+test "a suspended report doesn't mix a line that was taken back with later ones" {
+  with_jobs(job("bill") + job("mail"), () => {
+    crash_during(["bill", "mail"])
+    run_once()
+    size = saved_journal().size
+    expect output_of("{resolve_bill} failed") == ""
+    check_suspended_report("history", () => {
+      io.open_to_write(journal_file).resize(size)
+      expect output_of("resolve mail 2027-03-01T10:00:00Z failed") == ""
+      move_clock(1h)
+      _ = run_command("once")
+      [output_of("history")]
     })
   })
 }

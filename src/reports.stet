@@ -27,13 +27,20 @@ pub fn next_due(declared: Map<Text, Job>, now: Moment) -> Text {
   format_table(["JOB", "NEXT DUE"], rows)
 }
 
+fn read_history(folder: Path, only_job: Str?) -> (History, Snapshot) {
+  loop {
+    var past = History.new()
+    snapshot = journal.try_read(folder, (job, event) => {
+      if only_job is none or only_job == job { past.add(job, event) }
+    }) else continue
+
+    return (past, snapshot)
+  }
+}
+
 // Lists what became of the due times of one job, or of all of them.
 pub fn history(folder: Path, only_job: Str?) -> Text {
-  var past = History.new()
-  snapshot = journal.read(folder, (job, event) => {
-    if only_job is none or only_job == job { past.add(job, event) }
-  })
-
+  (past, snapshot) = read_history(folder, only_job)
   if only_job is some(name) and not snapshot.accounts.has(name) {
     fail error.other("no runner has seen a job named {name}")
   }
