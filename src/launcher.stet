@@ -1,6 +1,8 @@
-// Starts a job's command, and says what its exit status means.
+// Starts a job's command, and says how many there's room for and what an exit status means.
 import exec
+import io
 import net
+import unix
 import ./account { Ending, Outcome }
 import ./calendar
 import ./jobs { Job }
@@ -9,6 +11,34 @@ import ./jobs { Job }
 const grace = 10s
 
 pub const stop_options = exec.StopOptions { grace }
+
+const lock_fd = 100  // Scripts have their own uses for the low numbers.
+
+// These three are what `exec` and `io` need, and test/open_files.py checks them.
+const lowest_file_limit = lock_fd + 15  // Below this, every start is refused.
+const files_per_command = 3             // It opens two of them only once it's waited for.
+const spare_files = 8                   // for a start, a reload, or the journal and its checkpoint
+
+// This includes the files that the runner inherited.
+pub fn count_open_files() -> Size { io.list_names("/proc/self/fd").size }
+
+// Returns how many commands can run at once, if the runner has `own_files` open without any.
+pub fn capacity(own_files: Size) -> Int {
+  match Process.resource_limit(:files) {
+    :ok(limit, _) => commands_that_fit(limit, own_files)
+    :failed(cause) => fail cause.error()
+  }
+}
+
+fn commands_that_fit(limit: Int, own_files: Size) -> Int {
+  // They never take the files that the runner needs, and one more would.
+  claim result == 0 or own_files + spare_files + result * files_per_command <= limit
+  claim limit < lowest_file_limit
+    or own_files + spare_files + (result + 1) * files_per_command > limit
+
+  if limit < lowest_file_limit { return 0 }
+  max(limit - own_files - spare_files, 0) / files_per_command
+}
 
 // The command's processes are tracked as a tree, which is killed if the runner dies. The tree holds
 // a copy of `runner_lock`, so that no new runner can start until all of them are gone.
@@ -19,7 +49,7 @@ pub fn start(job: Job, due: Moment, runner_lock: net.Conn) -> exec.StartResult {
     output: :inherit,
     error: :inherit,
     extra_fds: [runner_lock.id()],
-    first_extra_fd: 100,             // Scripts have their own uses for the low numbers.
+    first_extra_fd: lock_fd,
     input_permit: exec.any_input(),  // This is for the lock. Standard input is /dev/null.
     group: :tree(0s),
     ends_group: :after(grace),

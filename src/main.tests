@@ -44,7 +44,7 @@ fn with_jobs(declared: Str, scene: fn()) {
     main,
     autostart: false,
     settings: ["HOME=/home/ann"],
-    files: [(jobs_file, declared)],
+    files: [(jobs_file, declared), ("/proc/self/fd/0", "")],
     scene,
   )
 }
@@ -915,6 +915,68 @@ test "a suspended report doesn't mix a line that was taken back with later ones"
       _ = run_command("once")
       [output_of("history")]
     })
+  })
+}
+
+// The simulated machine reports a limit of 8,192 open files. It doesn't enforce that, so
+// test/open_files.py tries real limits.
+fn leave_room_for(commands: Int) {
+  scenarios.main_host().edit_disk(
+    disk => for number in 0..8184 - 3 * commands { disk.files["/proc/self/fd/{number}"] = [] }
+  )
+}
+
+test "a run with no room waits as overdue, and its rules apply when its turn comes" {
+  declared = job("slow", "0 10 * * *")
+    + job("soon", "0 10 * * *", max_late: "1h")
+    + job("last", missed: "latest")
+  with_jobs(declared, () => {
+    script("slow", takes: 40m)
+    script("last")
+    go_down_for(90m)
+    leave_room_for(1)
+    _ = start_command("run")
+    wait(1m)
+    expect starts() == "slow 10:00" and output_of("status").count("idle     1 ") == 2
+
+    wait(40m)
+    expect starts() == "slow 10:00, last 11:00"
+    expect outcomes("soon") == ["skipped"] and outcomes("last") == ["combined", "completed"]
+  })
+}
+
+test "jobs take turns when there's no room for all of them" {
+  with_jobs(job("a") + job("b") + job("c"), () => {
+    Exec.register("/bin/sh", Script { steps: [:sleep(1s)] })
+    go_down_for(150m)
+    leave_room_for(each(1, 2))
+    run_once()
+    expect starts() == "a 10:00, b 10:00, c 10:00, a 11:00, b 11:00, c 11:00"
+  })
+}
+
+test "a stop leaves a run that's waiting for room to the next runner" {
+  with_jobs(job("slow") + job("bill"), () => {
+    script("slow", takes: 1h)
+    script("bill")
+    go_down_for(90m)
+    leave_room_for(1)
+    runner = start_command(each("run", "once"))
+    wait(10s)
+    stop(runner)
+    expect starts() == "slow 10:00"
+    run_once()
+    expect outcomes("bill") == ["completed"]
+  })
+}
+
+test "with no room for one run, the runner exits with 1 and uses up no due time" {
+  with_jobs(job("soon", max_late: "1s") + job("bill"), () => {
+    go_down_for(90m)
+    leave_room_for(0)
+    result = run_command(each("run", "once"))
+    expect result.exit_code == 1 and result.stderr.contains("limit on open files")
+    expect starts() == "" and listed_history().is_empty()
   })
 }
 

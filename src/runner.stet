@@ -30,6 +30,10 @@ type Runner {
   // This covers removed jobs too, since their last due times have to be accounted for.
   timelines: Map<Text, Timeline> = Map(),
   commands: Children<Text>,
+  command_count: Int = 0,
+  own_files: Size,  // how many files are open when no command is running
+  // The job that was first to find no room for its command, as an index into `timelines`.
+  first_in_line: Size? = none,
   retry_at: Map<Text, MonotonicTime> = Map(),
   warned_of_clock: Set<Text> = Set(),
 }
@@ -105,6 +109,7 @@ fn Runner.is_delayed(self, name: Str) -> Bool {
 
 // A job that can't start yet is left out, since its due time may have passed.
 fn Runner.next_due(self) -> Moment? {
+  if @first_in_line is not none { return none }
   @timelines
     .filter_map((name, timeline) => {
       job = @journal.account(name)
@@ -144,7 +149,12 @@ fn Runner.new(folder: Path, lock: io.Lock, take opened: Journal) -> Runner {
     :failed(cause) => fail io.error(folder, cause)
   }
 
-  Runner { lock: shared_lock, journal: opened, commands: Children<Text>.new(0) }
+  Runner {
+    lock: shared_lock,
+    journal: opened,
+    commands: Children<Text>.new(0),
+    own_files: launcher.count_open_files(),
+  }
 }
 
 // Once a runner has its lock, the other commands take any run without a result to be going. So
@@ -188,13 +198,28 @@ fn Runner.adopt(edit self, take declared: Map<Text, Job>) {
   @declared = declared
 }
 
-// Breaks off if a signal has come, and returns it.
+// Breaks off if a signal has come, and returns it. If it runs out of room, the next call goes on
+// from the same job, so that jobs which are always due can't keep the others waiting.
 fn Runner.start_due_jobs(
   edit self,
   until: Moment,
   signals: sockets.SignalQueue,
 ) -> unix.SignalKind? {
-  for name in @timelines.keys() {
+  capacity = launcher.capacity(@own_files)
+  if capacity == 0 and @command_count == 0 {
+    fail error.other("the limit on open files leaves no room for a run, so raise it (ulimit -Hn)")
+  }
+
+  names = @timelines.keys()
+  first = @first_in_line else 0
+  for offset in 0..names.size {
+    index = (first + offset) % names.size
+    if @command_count >= capacity {
+      @first_in_line = index
+      return none
+    }
+
+    name = names[index]
     if @is_delayed(name) { continue }
     while @next_event(name, until) is some(event) {
       if signals.next(0s) is some(signal) { return signal }
@@ -207,6 +232,7 @@ fn Runner.start_due_jobs(
     }
   }
 
+  @first_in_line = none
   none
 }
 
@@ -243,11 +269,14 @@ fn Runner.launch(edit self, name: Str, due: Moment, is_retry: Bool) {
   if not @commands.add(name, started, job.timeout, launcher.stop_options) {
     panic("an account refuses a start while its job is running")
   }
+
+  @command_count += 1
 }
 
 fn Runner.record_exits(edit self, is_stopping: Bool) {
   while @commands.next() is some(news) {
     :exited(name, result) = news else panic("a job's streams aren't piped")
+    @command_count -= 1
     ending = launcher.ending(@journal.account(name).through, result.status, is_stopping)
     @record(name, :ended(ending))
     if @journal.account(name).phase == :may_retry {
