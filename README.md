@@ -45,14 +45,38 @@ Jobs go in ~/.config/catchup/jobs.conf, or the file that `--jobs` names.
     catchup unknown    # list the runs whose outcome a crash left unknown
 
 Start `catchup run` at boot or login, under something that restarts it, such as a systemd service
-with `Restart=on-failure` and `KillMode=mixed`. When you've found out how an unknown run ended, or
-have done its work by hand, settle it as `completed` or `failed`:
+with `Restart=on-failure` and `KillMode=mixed`. That mode sends SIGTERM to the runner alone. It's
+advised because a command that's signaled, and seen to exit, before the runner's own signal keeps its
+exit status. So a run that a shutdown cut short could count as completed or failed, and not unknown.
+
+When you've found out how an unknown run ended, or have done its work by hand, settle it as
+`completed` or `failed`:
 
     catchup resolve diary 2027-03-01T00:00:00Z completed
 
 The journal is in ~/.local/state/catchup, or the folder that `--state` names. Both defaults follow
 the XDG variables. The exit code is 2 for a wrong command line or jobs file, and 1 for any other
 error. A job's own failure shows in the log and the history, and not in the exit code.
+
+## If the journal is damaged
+A file named `checkpoint`, beside the journal, remembers how far it had got at the latest start. If
+the journal has lost any of that, or has a bad line, every command that reads it exits with 1, starts
+nothing and leaves it unchanged. That includes a journal that was emptied, deleted or swapped for an
+older copy. **The way out is to move the state folder aside, and every job starts afresh from then.**
+
+Losing only records that came after the latest start counts as a crash. After a kill or a power cut,
+the runner recovers unaided. An older version's folder is protected once this runner has opened it.
+
+## Limits
+- Restoring the whole state folder isn't noticed, and nor is losing the checkpoint along with the
+  journal's records. The lost runs may then be started again, even if they're unsafe.
+- A suspended `status`, `history` or `unknown` doesn't delay a runner that's going. A suspended
+  `resolve` may hold it up, with its timeouts and its stop, until that's resumed or ended.
+- Each running command takes three of the runner's open files, so about 35 fit under a hard limit
+  (`ulimit -Hn`) of 128, and 330 under 1,024. Other runs wait, as overdue, until those end. If there's
+  no room for even one, as under any limit below 115, the runner exits with 1 and uses up no due time.
+- If the `stet-exec` process that watches a command gets SIGKILL, that run fails, and what it started
+  can live on beside the job's next run.
 
 ## What's proved
 **Accounts.** None of this depends on the clock.
@@ -98,17 +122,18 @@ after any moment, which is only tested. So is loading the right zone.
 - The accounts are decided by the lines alone, and a reader that succeeds has taken every line but a
   torn last one. So if the file holds what a writer had, a restart gets that writer's accounts. What
   a crash leaves in the file, and catching up with another writer, are only tested.
+- An intent counts as saved only once the journal has been synced, and a checkpoint that reaches to
+  its end has then been saved. That a journal which lacks it is refused is only tested.
+- Reading the journal for a report changes no file, and locks none except in its look for a runner.
+  That this look holds no runner up, and that the report shows a state that held, are only tested.
 
 ## What's checked at run time
 - Before each line is written, it's read back, and has to give the same job and event. For a
   calendar, that means a schedule that prints the same. Otherwise the command stops with an error.
 - Each line that's read is checked against its checksum and its job's account. A writer that finds
   the file replaced checks that it still has all the earlier lines.
+- The lines are checked against the checkpoint's size and checksum.
 - Each of a calendar's times is checked to be later than the last.
-
-Some losses can't be noticed: whole lines that go missing while no runner is alive, as when an old
-backup is restored, or damage to the end that looks like one torn line, as zeros or a lost final
-newline do. Their runs may then be started again, even if they're unsafe.
 
 ## What's only tested
 Reading the jobs file, the reports, what a command is given, and that the runner wakes on time, starts
@@ -118,6 +143,10 @@ what the planner proposes, reloads, stops and records a crash.
 - Simulations add kills, power cuts, failing disks and clock jumps in the middle of `once`, `run`, a
   reload, a `resolve`, and a clock that's being set back.
 - `unknown`, `history`, `resolve` and a second runner are tried at each point of a runner's start.
-- The calendars are compared with a model of a wall clock, at seven changes of the clocks.
+- The journal is given random damage after a finished run, a kill, a power cut or an upgrade, and
+  beside a runner. A runner is also killed, and its power cut, at each of its file operations.
+- Each report is suspended at each of its file operations, while a runner carries on.
+ with a model of a wall clock, at seven changes of the clocks.
 - The scripts in test/ use real processes and signals. They show that a killed runner's commands, and
   whatever a run leaves in the background, are gone before the next run starts.
+  They also try real limits on open files, since what a command takes of those was measured.
