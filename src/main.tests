@@ -5,6 +5,7 @@ import random
 import sim
 import tasks
 import tzdata
+import unix
 import server/scenarios {
   CommandResult, HostProcess, check_concurrent, move_clock, power_loss, read_file, read_file_bytes,
   remove_file, run_command, set_disk_fault, start_command, wait, write_file,
@@ -381,6 +382,26 @@ test "SIGTERM stops a job, and leaves its outcome unknown" {
     expect runner.wait_for_exit(11s) == 143
     expect output_of("history")
       .contains("unknown  1      2027-03-01T10:00:00Z  stopped with the runner")
+  })
+}
+
+test "an exit that follows a SIGTERM is unknown, even if the runner hears of the exit first" {
+  with_jobs(job("bill"), () => {
+    script("bill", takes: 2s, code: each(0, 20))
+    go_down_for(90m)
+    signals: List<unix.SignalKind> = each([:term], [:hup, :term])
+    simulate(only: [], () => {
+      sim.set_max_delay(1ms)
+      runner = start_command("run")
+      wait(1s)
+      runner.signal(:stop)
+      for signal in signals { runner.signal(signal) }
+      wait(2s)
+      runner.signal(:cont)
+      expect runner.wait_for_exit(11s) == 143
+    })
+
+    expect outcomes("bill") == ["unknown"]
   })
 }
 
