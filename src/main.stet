@@ -61,6 +61,18 @@ claim before journal.Journal.append(_, _, event) {
   }
 }
 
+// An exit status is believed only if the runner hasn't been told to stop. It has read every signal
+// since it saw the exit, because a shutdown may have been the cause.
+claim before launcher.ending(_, _, is_stopping) {
+  is_stopping == (sockets.SignalQueue.next returned some(:term | :int))
+}
+
+claim before launcher.ending(_, _, is_stopping) {
+  if not is_stopping {
+    after runner.Runner.wait(_, _, _) returned _ { sockets.SignalQueue.next returned none }
+  }
+}
+
 claim never uses exec.start except [launcher.start]
 
 // Apart from the jobs' own commands, only the journal and its checkpoint change a file's contents.
