@@ -100,8 +100,9 @@ the runner recovers unaided. An older version's folder is protected once this ru
 - A run ends as completed or failed only from an exit status, so never because of a crash. It's
   completed exactly if that's 0 and the runner isn't stopping.
 - An exit that's seen while the runner is stopping is unknown, and a start that may have gone ahead
-  is never called failed. That the status is that job's own, and that the runner knows when it's
-  stopping, are only tested.
+  is never called failed. That the status is that job's own is only tested.
+- The runner is stopping exactly if it has read a SIGTERM or a SIGINT. Otherwise, it believes an exit
+  status only if it has found no signal unread since its wait for that exit.
 
 **The planner.**
 It looks at the due times up to a moment that the runner gives it. That this is now, or for `once` the

@@ -72,6 +72,7 @@ fn Runner.serve(
       signal = @wait(if mode == :once { none } else { @next_due() }, signals)
     }
 
+    signal = most_urgent(signal, signals)
     if signal is some(:term | :int) {
       @stop_commands()
       return signal
@@ -89,6 +90,20 @@ fn Runner.wait(edit self, alarm: Moment?, signals: sockets.SignalQueue) -> unix.
     () => sleep_until(alarm),
     () => signals.next(clock_check_interval),
   )
+  signal
+}
+
+// A wait can end for an exit or a SIGHUP while an earlier request to stop is still unread. So this
+// reads on, until it has such a request or no signal is left.
+fn most_urgent(first: unix.SignalKind?, signals: sockets.SignalQueue) -> unix.SignalKind? {
+  var signal = first
+  while signal is not some(:term | :int) and signals.next(0s) is some(unread) {
+    invariant (signal is some(:term | :int))
+      == (first is some(:term | :int) or sockets.SignalQueue.next returned some(:term | :int))
+
+    signal = unread
+  }
+
   signal
 }
 
