@@ -147,7 +147,7 @@ what the planner proposes, reloads, stops and records a crash.
 - The journal is given random damage after a finished run, a kill, a power cut or an upgrade, and
   beside a runner. A runner is also killed, and its power cut, at each of its file operations.
 - Each report is suspended at each of its file operations, while a runner carries on.
- with a model of a wall clock, at seven changes of the clocks.
+- The calendars are compared with a model of a wall clock, at seven changes of the clocks.
 - The scripts in test/ use real processes and signals. They show that a killed runner's commands, and
   whatever a run leaves in the background, are gone before the next run starts.
   They also try real limits on open files, since what a command takes of those was measured.
