@@ -223,8 +223,10 @@ pub proof fn restart_keeps_accounts(writer: Replay, reader: Replay, torn: [u8], 
 
   claim identical(writer.account(job), reader.account(job))
 
-  // They've read the same lines, so their accounts took the same events, which decide the rest.
+  // They've read the same lines, so their accounts took the same events.
   prove writer.text == reader.text
+
+  // Those events decide the rest.
   account.events_decide_all(writer.account(job), reader.account(job))
 }
 
