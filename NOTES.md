@@ -4,7 +4,8 @@
 None.
 
 ## Rules that must always hold
-1. Every due time is accounted for once: as completed, failed, combined, skipped or unknown.
+1. Every due time gets one final outcome: completed, failed, combined, skipped or unknown. Once it
+   has completed or failed, it's never started again.
 2. A run of a job that's unsafe to repeat is never started a second time, whatever happens to the
    journal file alone.
 3. Setting the clock back never makes a finished run due again.
@@ -14,6 +15,7 @@ None.
    needn't survive a SIGKILL of the process that watches a command.
 7. Looking at a report never holds up a runner that's going, and a report shows a state that held.
 8. No run fails or becomes unknown because other jobs used up the runner's open files.
+9. No restart, crash or reload gets a failed attempt retried early, or more often than `retries` allows.
 
 ## Other rules
 - A job's first due time is the first after a runner has seen it. A job is known by its name.
@@ -23,12 +25,20 @@ None.
 - A state folder goes with one jobs file. Running another against it removes the first one's jobs.
 - Different jobs run side by side. Times that come while a job is running count as missed.
 - A run that's exactly `max_late` late still starts. One that gets later than that while its intent is
-  being saved is skipped, or stays unknown if it's a retry.
+  being saved is skipped. If it's a retry, it stays unknown or ends as failed, as the last attempt did.
 - A run that's short of open files waits as overdue, and `max_late` and `missed` apply at its turn.
   Jobs then take turns, one run each. `once` still looks only at times that had come when it began.
 - With no room for even one run, a runner exits with 1 and skips nothing, even if nothing is due.
-- A failed run is never retried. That includes one that timed out or was killed, and a start that the
-  system plainly refused.
+- An attempt also fails if it timed out or was killed, or if the system plainly refused to start it.
+- A failure is judged by the settings in force when it's seen. A later change of `retry_delay` doesn't
+  move an attempt that's been fixed.
+- A retry never starts before its due time, even if the clock was set back during the failed attempt.
+- A retry that's short of open files waits its turn as `retrying`. Giving up doesn't wait for room.
+- With `missed = latest`, `once` gives up a retry for a newer time that came after it began, and
+  leaves that time to the next runner.
+- An interrupted retry is an unknown run like any other, so it's repeated without `retry_delay`, and
+  even if `retries` has been lowered since. If it can't be repeated, it stays unknown.
+- A run that's resolved as completed counts as completed, for `failing` and `LAST COMPLETED`.
 - An unsafe job's unknown run doesn't hold up its later times.
 - After a clock that was far ahead, a job stays quiet until the clock catches up. The runner and
   `status` say so, and renaming the job starts it afresh.
