@@ -14,7 +14,19 @@ pub type Repeat = safe | unsafe
 
 pub Repeat is Json
 
-pub data Policy { missed: Missed, max_late: Duration, repeat: Repeat }
+// How many more attempts a due time gets after failing.
+pub type Retries = Int where 0 <= it <= 1000
+
+const default_retry_delay = 1m
+
+pub data Policy {
+  missed: Missed,
+  max_late: Duration,
+  repeat: Repeat,
+  retries: Retries = 0,
+  retry_delay: Duration = default_retry_delay,
+}
+
 pub data Job { name: Text, command: Text, calendar: Calendar, policy: Policy, timeout: Duration }
 
 pub data Unreadable { message: Text }
@@ -25,7 +37,7 @@ Unreadable is Shown {
 
 data Mistake { line_number: Int, message: Text }
 
-type Key = command | calendar | zone | missed | max_late | repeat | timeout
+type Key = command | calendar | zone | missed | max_late | repeat | timeout | retries | retry_delay
 type Entry { key: Key, value: Text, line_number: Int }
 type Section { name: Text, line_number: Int, entries: List<Entry> = [] }
 
@@ -114,7 +126,6 @@ fn Section.required(self, key: Key) -> read Entry {
   @get(key) else fail Mistake { line_number: @line_number, message: "{@name} has no {key.name}" }
 }
 
-// The policy has no defaults, since a wrong guess at any of it would lose or repeat work.
 fn Section.job(self) -> Job {
   Job {
     name: @name,
@@ -123,13 +134,19 @@ fn Section.job(self) -> Job {
       cron: @required(:calendar).cron(),
       zone: if @get(:zone) is some(entry) { entry.zone_name() } else { "UTC" },
     },
-    policy: Policy {
-      missed: @required(:missed).missed(),
-      max_late: @required(:max_late).duration(),
-      repeat: @required(:repeat).repeat(),
-    },
+    policy: @policy(),
     timeout: if @get(:timeout) is some(entry) { entry.duration() } else { forever },
   }
+}
+
+// Only retries have defaults, since a wrong guess at the rest would lose or repeat work.
+fn Section.policy(self) -> Policy {
+  missed = @required(:missed).missed()
+  max_late = @required(:max_late).duration()
+  repeat = @required(:repeat).repeat()
+  retries = if @get(:retries) is some(entry) { entry.retries(repeat) } else { 0 }
+  retry_delay = if @get(:retry_delay) is some(entry) { entry.delay() } else { default_retry_delay }
+  Policy { missed, max_late, repeat, retries, retry_delay }
 }
 
 fn Entry.mistake(self, complaint: Str) -> Mistake {
@@ -157,6 +174,20 @@ fn Entry.missed(self) -> Missed {
 
 fn Entry.repeat(self) -> Repeat {
   Repeat.from_name(@value) else fail @mistake("must be safe or unsafe")
+}
+
+fn Entry.retries(self, repeat: Repeat) -> Retries {
+  if @value.parse_digits(10) is some(number) and Retries.of(number) is some(count) {
+    if count == 0 or repeat == :safe { return count }
+    fail @mistake("is above 0, so the job must be safe")
+  }
+
+  fail @mistake("must be a whole number from 0 to 1000")
+}
+
+fn Entry.delay(self) -> Duration {
+  if time.parse_duration(@value) is some(delay) and 0s < delay < forever { return delay }
+  fail @mistake("must be a time above zero such as 90s, 12h or 7d")
 }
 
 // Zero is refused because every run starts a moment late, and takes some time.

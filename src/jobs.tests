@@ -47,6 +47,33 @@ test "a mistake is reported with its line" {
   expect mistake_in(each("[]", "[a b]", "[-a]", "[a")).starts_with("1: expected a [name]")
 }
 
+test "a job has no retries, and a delay of a minute, unless it says otherwise" {
+  plain = parse(backup).values()[0].policy
+  expect plain.retries == 0 and plain.retry_delay == 1m
+
+  count = each(0, 1, 1000)
+  policy = parse("{backup}\nretries = {count}\nretry_delay = 90s").values()[0].policy
+  expect policy.retries == count and policy.retry_delay == 90s
+}
+
+test "retries is a whole number up to 1000" {
+  value = each("-1", "+1", "1001", "1.5", "1e2", "forever", "99999999999999999999")
+  expect mistake_in("{backup}\nretries = {value}")
+    == "7: retries must be a whole number from 0 to 1000"
+}
+
+test "retry_delay is a time above zero, and not forever" {
+  value = each("0s", "1ns", "-1m", "5", "forever", "infinity", "999999y")
+  expect mistake_in("{backup}\nretry_delay = {value}")
+    == "7: retry_delay must be a time above zero such as 90s, 12h or 7d"
+}
+
+test "only a safe job may have retries" {
+  unsafe = backup.replace("safe", "unsafe")
+  expect mistake_in("{unsafe}\nretries = 1") == "7: retries is above 0, so the job must be safe"
+  expect mistake_in("{unsafe}\nretries = 0\nretry_delay = 5m") == "no mistake"
+}
+
 test "a damaged file is read or refused, without a panic" (position: u8, inserted: Text) {
   cut = Int(position) % backup.size
   _ = mistake_in("{backup[..cut]}{inserted}{backup[cut..]}")
