@@ -44,6 +44,8 @@ pub type Account {
   // Every due time up to this one has been dealt with.
   pub readonly through: Moment = Moment.epoch(),
   pub readonly phase: Phase = :settled,
+  // How many times the due time `through` has been started.
+  pub readonly attempts: Int = 0,
   // The due times whose outcome is unknown, oldest first.
   pub readonly unknown: List<Moment> = [],
   // Every event that the account has accepted, in order.
@@ -65,6 +67,7 @@ pub type Account {
   claim identical(@eras, eras_in(@accepted))
   claim @through == through_after(@accepted)
   claim @phase == phase_after(@accepted)
+  claim @attempts == starts_of(@accepted, @through)
   claim @unknown == unknown_after(@accepted)
   claim every event in @accepted { is_remembered(event, @through, @phase, @unknown) }
   claim every due in @unknown {
@@ -150,6 +153,10 @@ spec fn phase_after(events: [Event]) -> Phase {
   }
 }
 
+spec fn starts_of(events: [Event], due: Moment) -> Int {
+  events.count(event => event is :started(run) and run.due == due)
+}
+
 spec fn unknown_after(events: [Event]) -> [Moment] {
   latest = events.last() else return []
   listed = unknown_after(events[..events.size - 1])
@@ -232,10 +239,12 @@ pub fn Account.apply(edit self, event: Event) -> Bool {
     :scheduled(era) => @eras.push(era)
     :skipped(skip) => {
       @through = skip.span.last
+      @attempts = 0
       @phase = :settled
     }
     :started(run) => {
       if run.due == @through { @unknown.retain(due => due != run.due) }
+      @attempts = if run.due == @through { @attempts + 1 } else { 1 }
       @through = run.due
       @phase = :running(run.repeat)
     }

@@ -42,7 +42,7 @@ fn commands_that_fit(limit: Int, own_files: Size) -> Int {
 
 // The command's processes are tracked as a tree, which is killed if the runner dies. The tree holds
 // a copy of `runner_lock`, so that no new runner can start until all of them are gone.
-pub fn start(job: Job, due: Moment, runner_lock: net.Conn) -> exec.StartResult {
+pub fn start(job: Job, due: Moment, attempt: Int, runner_lock: net.Conn) -> exec.StartResult {
   claim exec.start.calls.size == 1
 
   options = exec.Start {
@@ -57,6 +57,7 @@ pub fn start(job: Job, due: Moment, runner_lock: net.Conn) -> exec.StartResult {
     env: [
       exec.Variable { name: "CATCHUP_JOB", value: job.name },
       exec.Variable { name: "CATCHUP_DUE", value: calendar.show(due) },
+      exec.Variable { name: "CATCHUP_ATTEMPT", value: "{attempt}" },
     ],
   }
 

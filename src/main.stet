@@ -16,7 +16,7 @@ import ./runner
 
 // No command starts unless the journal has just saved the intent to run it: under that job's name,
 // for that due time, and marked as safe to repeat only if the job is.
-claim before launcher.start(job, due, _) {
+claim before launcher.start(job, due, _, _) {
   last journal.Journal.append(_, name, event) returned true
     and name == job.name
     and event is :started(run)
@@ -25,13 +25,13 @@ claim before launcher.start(job, due, _) {
 }
 
 // An intent is good for one start, since each earlier start has been followed by a newer event.
-claim before launcher.start(_, _, _) {
-  after launcher.start(_, _, _) returned _ { journal.Journal.append called }
+claim before launcher.start(_, _, _, _) {
+  after launcher.start(_, _, _, _) returned _ { journal.Journal.append called }
 }
 
 // A command starts only if it's still useful, by a clock reading that's later than every wait for
 // the journal or the log.
-claim before launcher.start(job, due, _) {
+claim before launcher.start(job, due, _, _) {
   (last Clock.now returned now and now - due <= job.policy.max_late)
     and (after journal.Journal.append(_, _, _) returned _ { Clock.now called })
     and (after Log.line(_) returned _ { Clock.now called })

@@ -225,6 +225,20 @@ test "after a crash, a safe run is retried and an unsafe one is listed" {
   })
 }
 
+fn attempts_started() -> List<Text> {
+  Exec.start_settings.map(start => "{start.env[2].name}={start.env[2].value}")
+}
+
+test "a command is told which attempt at its due time it is" {
+  with_jobs(job("sync", repeat: "safe"), () => {
+    crash_during(["sync"])
+    move_clock(1h)
+    run_once()
+    expect starts() == "sync 10:00, sync 10:00, sync 11:00"
+    expect attempts_started() == ["CATCHUP_ATTEMPT=1", "CATCHUP_ATTEMPT=2", "CATCHUP_ATTEMPT=1"]
+  })
+}
+
 test "changing a job's repeat after a crash doesn't get it retried" {
   (before, after) = each(("safe", "unsafe"), ("unsafe", "safe"))
   with_jobs(job("bill", repeat: before), () => {

@@ -238,12 +238,11 @@ fn Runner.start_due_jobs(
     if @is_delayed(name) { continue }
     while @next_event(name, until) is some(event) {
       if signals.next(0s) is some(signal) { return signal }
-      is_retry = event is :started(run) and run.due == @journal.account(name).through
 
       // It's refused only if someone has just resolved the run that was to be retried.
       if not @journal.append(name, event) { continue }
       log(name, describe(event))
-      if event is :started(run) { @launch(name, run.due, is_retry) }
+      if event is :started(run) { @launch(name, run.due) }
     }
   }
 
@@ -270,17 +269,18 @@ fn Runner.next_event(self, name: Str, until: Moment) -> Event? {
   planner.next_event(@journal.account(name), timeline, policy, min(until, now), now)
 }
 
-fn Runner.launch(edit self, name: Str, due: Moment, is_retry: Bool) {
+fn Runner.launch(edit self, name: Str, due: Moment) {
   job = @declared.get(name) else panic("a removed job is never started")
+  attempt = @journal.account(name).attempts
 
   // Saving and logging the intent may have taken any time. An earlier attempt is still in doubt.
   if Clock.now() - due > job.policy.max_late {
-    outcome: Outcome = if is_retry { :unknown } else { :skipped }
+    outcome: Outcome = if attempt > 1 { :unknown } else { :skipped }
     @record(name, :ended(Ending { due, outcome, detail: "too late to start" }))
     return
   }
 
-  started = launcher.start(job, due, @lock)
+  started = launcher.start(job, due, attempt, @lock)
   if not @commands.add(name, started, job.timeout, launcher.stop_options) {
     panic("an account refuses a start while its job is running")
   }
