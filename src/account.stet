@@ -26,18 +26,24 @@ pub fn Ending.of_crash(due: Moment) -> Ending {
   Ending { due, outcome: :unknown, detail: "the runner died" }
 }
 
+// A failed attempt that isn't meant to be the last. It's one event, so that no crash can come
+// between the failure and the fixing of the next attempt.
+pub data Retry { due: Moment, detail: Text, next_attempt: Moment } where due <= next_attempt
+
 pub type Event =
   | scheduled(Era)
   | skipped(Skip)
   | started(Run)
   | ended(Ending)
   | resolved(Ending)  // A person has found out how an unknown run ended.
+  | retrying(Retry)
+  | gave_up(due: Moment)  // The next attempt is called off, so the due time has failed.
 
 pub Event is Json
 
 // Where the latest due time stands. `may_retry` means that its outcome is unknown, and that the job
-// was safe to repeat when it started.
-pub type Phase = settled | running(Repeat) | may_retry
+// was safe to repeat when it started. `retrying` means that it's waiting after a failed attempt.
+pub type Phase = settled | running(Repeat) | may_retry | retrying(next_attempt: Moment)
 
 pub type Account {
   pub readonly eras: List<Era> = [],
@@ -46,6 +52,10 @@ pub type Account {
   pub readonly phase: Phase = :settled,
   // How many times the due time `through` has been started.
   pub readonly attempts: Int = 0,
+  // How many of those attempts have failed and left it retrying.
+  pub readonly failures: Int = 0,
+  // Whether it's retrying, or the attempt that's going was started while it was.
+  pub readonly follows_failure: Bool = false,
   // The due times whose outcome is unknown, oldest first.
   pub readonly unknown: List<Moment> = [],
   // Every event that the account has accepted, in order.
@@ -68,10 +78,14 @@ pub type Account {
   claim @through == through_after(@accepted)
   claim @phase == phase_after(@accepted)
   claim @attempts == starts_of(@accepted, @through)
+  claim @failures == failures_of(@accepted, @through)
+  claim @follows_failure == ends_with_failure(@accepted)
+  claim if @follows_failure { @phase is :retrying(_) | :running(:safe) }
+  claim if @phase is :retrying(next_attempt) { @follows_failure and @through <= next_attempt }
   claim @unknown == unknown_after(@accepted)
   claim every event in @accepted { is_remembered(event, @through, @phase, @unknown) }
   claim every due in @unknown {
-    due < @through or (due == @through and @phase is not :running(_))
+    due < @through or (due == @through and @phase is :settled | :may_retry)
   }
 
 // Returns the first and last due times that an event skips, combines or starts.
@@ -79,16 +93,16 @@ spec fn covered(event: Event) -> (Moment, Moment)? {
   match event {
     :skipped(skip) => (skip.span.first, skip.span.last)
     :started(run) => (if run.combined is some(span) { span.first } else { run.due }, run.due)
-    :scheduled(_) | :ended(_) | :resolved(_) => none
+    :scheduled(_) | :ended(_) | :resolved(_) | :retrying(_) | :gave_up(_) => none
   }
 }
 
 // Returns the due time of a run that an event gives a known outcome.
 spec fn finished(event: Event) -> Moment? {
-  if event is :ended(ending) | :resolved(ending) and ending.outcome != :unknown {
-    ending.due
-  } else {
-    none
+  match event {
+    :ended(ending) | :resolved(ending) if ending.outcome != :unknown => ending.due
+    :gave_up(due) => due
+    else => none
   }
 }
 
@@ -109,7 +123,9 @@ spec fn may_follow(earlier: Event, later: Event) -> Bool {
 
   // A finished run is never due again, and never gets a second result.
   stays_finished = if finished(earlier) is some(done) {
-    finished(later) != done and (covered(later) is not some((first, _)) or done < first)
+    finished(later) != done
+      and (covered(later) is not some((first, _)) or done < first)
+      and (later is not :retrying(retry) or done < retry.due)
   } else {
     true
   }
@@ -118,15 +134,15 @@ spec fn may_follow(earlier: Event, later: Event) -> Bool {
 }
 
 spec fn is_remembered(event: Event, through: Moment, phase: Phase, unknown: [Moment]) -> Bool {
-  may_be_repeated = phase is :may_retry | :running(:safe)
+  may_be_repeated = phase is :may_retry | :running(:safe) | :retrying(_)
   match event {
     :scheduled(_) => true
     :skipped(skip) => skip.span.last < through or (skip.span.last == through and phase == :settled)
     :started(run) =>
       run.due < through or (run.due == through and (run.repeat == :safe or not may_be_repeated))
-    :ended(ending) | :resolved(ending) => ending.outcome == :unknown
-      or (not unknown.has(ending.due)
-        and (ending.due < through or (ending.due == through and phase == :settled)))
+    :retrying(retry) => retry.due <= through
+    :ended(_) | :resolved(_) | :gave_up(_) => finished(event) is not some(due)
+      or (not unknown.has(due) and (due < through or (due == through and phase == :settled)))
   }
 }
 
@@ -149,12 +165,27 @@ spec fn phase_after(events: [Event]) -> Phase {
       :may_retry
     :resolved(ending) if ending.due != through_after(earlier) => phase_after(earlier)
     :scheduled(_) => phase_after(earlier)
-    :skipped(_) | :ended(_) | :resolved(_) => :settled
+    :retrying(retry) => :retrying(retry.next_attempt)
+    :skipped(_) | :ended(_) | :resolved(_) | :gave_up(_) => :settled
   }
 }
 
 spec fn starts_of(events: [Event], due: Moment) -> Int {
   events.count(event => event is :started(run) and run.due == due)
+}
+
+spec fn failures_of(events: [Event], due: Moment) -> Int {
+  events.count(event => event is :retrying(retry) and retry.due == due)
+}
+
+// Whether the latest attempt to have ended left its due time retrying, and that wasn't given up.
+spec fn ends_with_failure(events: [Event]) -> Bool {
+  latest = events.last() else return false
+  match latest {
+    :retrying(_) => true
+    :ended(_) | :gave_up(_) => false
+    else => ends_with_failure(events[..events.size - 1])
+  }
 }
 
 spec fn unknown_after(events: [Event]) -> [Moment] {
@@ -164,7 +195,7 @@ spec fn unknown_after(events: [Event]) -> [Moment] {
     :ended(ending) if ending.outcome == :unknown => listed + [ending.due]
     :started(run) => listed.filter(due => due != run.due)
     :resolved(ending) => listed.filter(due => due != ending.due)
-    :scheduled(_) | :skipped(_) | :ended(_) => listed
+    :scheduled(_) | :skipped(_) | :ended(_) | :retrying(_) | :gave_up(_) => listed
   }
 }
 
@@ -177,6 +208,7 @@ pub proof fn events_decide_all(a: Account, b: Account) {
 pub fn Account.new() -> Account { Account {} }
 
 pub fn Account.is_running(self) -> Bool { @phase is :running(_) }
+pub fn Account.is_retrying(self) -> Bool { @phase is :retrying(_) }
 
 // Returns the latest time that the account knows to have passed.
 pub fn Account.reached(self) -> Moment { max(@through, @eras.last()?.from else @through) }
@@ -184,15 +216,21 @@ pub fn Account.reached(self) -> Moment { max(@through, @eras.last()?.from else @
 pub fn Account.accepts(self, event: Event) -> Bool {
   match event {
     :scheduled(era) => era.from >= @reached()
-    :skipped(skip) => not @is_running() and skip.span.first > @through
-    :started(run) => not @is_running() and (run.first_due() > @through or @is_fair_retry(run))
+    :skipped(skip) => @may_move_on_to(skip.span.first)
+    :started(run) => @may_move_on_to(run.first_due()) or @is_fair_retry(run)
     :ended(ending) => @is_running() and ending.due == @through
     :resolved(ending) => @unknown.has(ending.due) and ending.outcome is :completed | :failed
+    :retrying(retry) => @phase == :running(:safe) and retry.due == @through
+    :gave_up(due) => @follows_failure and due == @through
   }
 }
 
+fn Account.may_move_on_to(self, due: Moment) -> Bool {
+  @phase is :settled | :may_retry and due > @through
+}
+
 fn Account.is_fair_retry(self, run: Run) -> Bool {
-  @phase == :may_retry and run == Run { due: @through, repeat: :safe }
+  @phase is :may_retry | :retrying(_) and run == Run { due: @through, repeat: :safe }
 }
 
 // Returns false, and changes nothing, if the account doesn't accept the event.
@@ -240,11 +278,18 @@ pub fn Account.apply(edit self, event: Event) -> Bool {
     :skipped(skip) => {
       @through = skip.span.last
       @attempts = 0
+      @failures = 0
       @phase = :settled
     }
     :started(run) => {
-      if run.due == @through { @unknown.retain(due => due != run.due) }
-      @attempts = if run.due == @through { @attempts + 1 } else { 1 }
+      if run.due == @through {
+        @unknown.retain(due => due != run.due)
+        @attempts += 1
+      } else {
+        @attempts = 1
+        @failures = 0
+      }
+
       @through = run.due
       @phase = :running(run.repeat)
     }
@@ -252,10 +297,20 @@ pub fn Account.apply(edit self, event: Event) -> Bool {
       is_unknown = ending.outcome == :unknown
       if is_unknown { @unknown.push(ending.due) }
       @phase = if is_unknown and @phase == :running(:safe) { :may_retry } else { :settled }
+      @follows_failure = false
     }
     :resolved(ending) => {
       @unknown.retain(due => due != ending.due)
       if ending.due == @through { @phase = :settled }
+    }
+    :retrying(retry) => {
+      @phase = :retrying(retry.next_attempt)
+      @failures += 1
+      @follows_failure = true
+    }
+    :gave_up(_) => {
+      @phase = :settled
+      @follows_failure = false
     }
   }
 

@@ -1,4 +1,4 @@
-import ./samples { account_after, at, ended, span_of, started, too_late }
+import ./samples { account_after, at, ended, retrying, span_of, started, too_late }
 
 fn resolved(due: Str, outcome: Outcome) -> Event { :resolved(Ending { due: at(due), outcome }) }
 
@@ -38,6 +38,53 @@ test "an unknown run is resolved once, and then isn't retried" {
   expect crashed.unknown.is_empty()
   expect not crashed.apply(resolved("10:00", :completed))
   expect not crashed.apply(started("10:00", :safe))
+}
+
+test "only a safe run that's going can be left retrying" (repeat: Repeat) {
+  running = account_after([started("10:00", repeat)])
+  expect running.accepts(retrying("10:00", "10:01")) == (repeat == :safe)
+  expect not running.accepts(retrying("09:00", "10:01"))
+
+  over = account_after([started("10:00", repeat), ended("10:00", each(Outcome.all))])
+  expect not over.accepts(retrying("10:00", "10:01"))
+}
+
+fn one_failure() -> List<Event> { [started("10:00", :safe), retrying("10:00", "10:01")] }
+
+test "a retrying time holds up later ones, and can only be started again or given up" {
+  waiting = account_after(one_failure())
+  expect waiting.accepts(started("10:00", :safe)) and waiting.accepts(:gave_up(at("10:00")))
+  expect not waiting.accepts(
+    each(
+      started("10:00", :unsafe),
+      started("11:00", :safe),
+      started("11:00", :safe, span_of("10:00", "10:00", 1)),
+      too_late(span_of("11:00", "11:00", 1)),
+      ended("10:00", :unknown),
+      resolved("10:00", :completed),
+      retrying("10:00", "10:02"),
+      :gave_up(at("11:00")),
+    )
+  )
+}
+
+test "a time is given up only after a failed attempt, and that's final" {
+  gave_up: Event = :gave_up(at("10:00"))
+  again = started("10:00", :safe)
+  expect not account_after([again]).accepts(gave_up)
+  expect not account_after(one_failure() + [again, ended("10:00", :unknown), again])
+    .accepts(gave_up)
+
+  failed = account_after(one_failure() + each([gave_up], [again, gave_up]))
+  expect not failed.accepts(each(again, gave_up)) and failed.accepts(started("11:00", :safe))
+}
+
+test "an interrupted attempt isn't a failure, and each due time has its own count" {
+  again = started("10:00", :safe)
+  var job = account_after(one_failure() + [again, ended("10:00", :unknown), again])
+  expect job.attempts == 3 and job.failures == 1
+  expect job.apply(ended("10:00", :completed)) and job.apply(started("11:00", :safe))
+  expect job.attempts == 1 and job.failures == 0
 }
 
 test "a new calendar can't reach back over what's been decided" {

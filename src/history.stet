@@ -2,14 +2,18 @@
 import ./account { Event, Outcome }
 import ./calendar { Span, show }
 
-pub type Fate = running | completed | failed | combined | skipped | unknown
+pub type Fate = running | retrying | completed | failed | combined | skipped | unknown
 
 pub data Row { job: Text, span: Span, fate: Fate, detail: Text = "", attempts: Int = 0 }
 
 // A row is found by its job and its first due time, so a run's later events update the same row.
-pub type History { rows: Map<(Text, Moment), Row> }
+pub type History {
+  rows: Map<(Text, Moment), Row> = Map(),
+  // Each job's row as it stood after its latest attempt that was to be retried.
+  last_failures: Map<Text, Row> = Map(),
+}
 
-pub fn History.new() -> History { History { rows: Map() } }
+pub fn History.new() -> History { History {} }
 
 // The job's account has to have accepted the event.
 pub fn History.add(edit self, job: Str, event: Event) {
@@ -34,6 +38,17 @@ pub fn History.add(edit self, job: Str, event: Event) {
       edit row = @rows.get((job, ending.due)) else panic("a run starts before it ends")
       row.fate = fate_of(ending.outcome)
       row.detail = ending.detail
+    }
+    :retrying(retry) => {
+      edit row = @rows.get((job, retry.due)) else panic("a run starts before it fails")
+      row.fate = :retrying
+      row.detail = retry.detail
+      @last_failures[job] = row
+    }
+    // The row may have an intent since then, which got too late to start.
+    :gave_up(_) => {
+      failure = @last_failures.get(job) else panic("only a retry is given up")
+      @put(Row { ..failure, fate: :failed })
     }
   }
 }

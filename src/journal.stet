@@ -62,6 +62,8 @@ fn is_same(first: Record, second: Record) -> Bool {
     (:skipped(a), :skipped(b)) => a == b
     (:started(a), :started(b)) => a == b
     (:ended(a), :ended(b)) | (:resolved(a), :resolved(b)) => a == b
+    (:retrying(a), :retrying(b)) => a == b
+    (:gave_up(a), :gave_up(b)) => a == b
     else => false
   }
 }

@@ -1,6 +1,6 @@
 import clock { FakeRandom }
 import system { FakeDisk }
-import ./account { Run, Skip }
+import ./account { Retry, Run, Skip }
 import ./calendar { Era }
 import ./samples { at, calendar_of, ended, started, utc }
 
@@ -80,9 +80,18 @@ test "any event reads back from its line" (
   run: Run,
   skip: Skip,
   end: Ending,
+  retry: Retry,
 ) {
   era = Era { from: now, calendar: none }
-  event: Event = each(:started(run), :skipped(skip), :ended(end), :resolved(end), :scheduled(era))
+  event: Event = each(
+    :started(run),
+    :skipped(skip),
+    :ended(end),
+    :resolved(end),
+    :retrying(retry),
+    :gave_up(now),
+    :scheduled(era),
+  )
   read_back = decode(encode(Record { at: now, job, event })) else panic("it isn't a record")
   expect read_back.at == now and read_back.job == job
   expect json.encode(read_back.event) == json.encode(event)

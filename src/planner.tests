@@ -18,7 +18,7 @@ fn describe(event: Event) -> Text {
   match event {
     :skipped(skip) => "skip {skip.span.count}"
     :started(run) => "run {"{run.due}"[11..16]} +{run.combined?.count else 0}"
-    :scheduled(_) | :ended(_) | :resolved(_) => panic("the planner only skips and starts")
+    else => panic("the planner only skips and starts")
   }
 }
 

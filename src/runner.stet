@@ -323,5 +323,8 @@ fn describe(event: Event) -> Text {
       detail = if ending.detail.is_empty() { "" } else { " ({ending.detail})" }
       "{ending.outcome.name} {show(ending.due)}{detail}"
     }
+    :retrying(retry) =>
+      "retrying {show(retry.due)} ({retry.detail}), next attempt at {show(retry.next_attempt)}"
+    :gave_up(due) => "failed {show(due)} (gave up retrying)"
   }
 }

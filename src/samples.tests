@@ -1,7 +1,7 @@
 // Helpers that the tests of several modules share.
 import time
 import zone
-import ./account { Account, Ending, Event, Outcome, Run, Skip }
+import ./account { Account, Ending, Event, Outcome, Retry, Run, Skip }
 import ./calendar { Calendar, Span }
 import ./jobs { Repeat }
 
@@ -27,6 +27,10 @@ pub fn started(due: Str, repeat: Repeat, combined: Span? = none) -> Event {
 
 pub fn ended(due: Str, outcome: Outcome) -> Event { :ended(Ending { due: at(due), outcome }) }
 pub fn too_late(span: Span) -> Event { :skipped(Skip { span, reason: :too_late }) }
+
+pub fn retrying(due: Str, next_attempt: Str, detail: Str = "exit code 1") -> Event {
+  :retrying(Retry { due: at(due), detail, next_attempt: at(next_attempt) })
+}
 
 // Every event has to be accepted.
 pub fn account_after(events: [Event]) -> Account {
