@@ -1,6 +1,6 @@
-// Decides what to do next about one job: skip, combine, run or retry. It's given the time, and
-// only proposes events, which the job's account still has to accept.
-import ./account { Account, Event, Run, Skip }
+// Decides what to do next about one job: skip, combine, run, retry or give up. It's given the time,
+// and only proposes events, which the job's account still has to accept.
+import ./account { Account, Ending, Event, Retry, Run, Skip }
 import ./calendar { Calendar, Era, Span, Timeline, instant }
 import ./jobs { Policy }
 
@@ -37,9 +37,12 @@ pub fn next_event(
   require until <= now
 
   // The account accepts every step, and there's one whenever an idle job has a due time waiting.
-  claim if result is some(event) { job.accepts(event) and event is :skipped(_) | :started(_) }
+  claim if result is some(event) {
+    job.accepts(event) and event is :skipped(_) | :started(_) | :gave_up(_)
+  }
+
   claim if result is none {
-    job.is_running() or not timeline.is_due_by(job.through, until)
+    job.is_running() or job.is_retrying() or not timeline.is_due_by(job.through, until)
   }
 
   // A step begins with the first due time that hasn't been dealt with, unless it's a retry.
@@ -87,9 +90,21 @@ pub fn next_event(
   }
 
   if job.is_running() { return none }
+  if job.phase is :retrying(next_attempt) {
+    if not is_worth_retrying(job.through, job.failures, next_attempt, timeline, policy, now) {
+      return :gave_up(job.through)
+    }
+
+    return if next_attempt <= until {
+      :started(Run { due: job.through, repeat: :safe })
+    } else {
+      none
+    }
+  }
+
   rules = policy
     else return :skipped(Skip { span: try timeline.span(job.through, until), reason: :removed })
-  if should_retry(job, timeline, rules, until, now) {
+  if should_retry_unknown(job, timeline, rules, until, now) {
     return :started(Run { due: job.through, repeat: :safe })
   }
 
@@ -112,19 +127,67 @@ pub fn next_event(
   :started(Run { due, repeat: rules.repeat, combined })
 }
 
+// Returns when a job that isn't running will next have a step, if that depends only on the clock.
+pub fn next_alarm(job: Account, timeline: Timeline, policy: Policy?) -> Moment? {
+  next_due = timeline.next(job.through)
+  :retrying(next_attempt) = job.phase else return next_due
+  if policy?.missed == :latest and next_due is some(newer) {
+    min(newer, next_attempt)
+  } else {
+    next_attempt
+  }
+}
+
+// Returns the event that records how an attempt ended, which may leave its due time retrying.
+pub fn after_attempt(
+  job: Account,
+  timeline: Timeline,
+  policy: Policy?,
+  ending: Ending,
+  now: Moment,
+) -> Event {
+  if ending.outcome == :failed and job.phase == :running(:safe) and policy is some(rules) {
+    // The clock may have been set back during the attempt, and nothing runs before it's due.
+    next_attempt = max(now + rules.retry_delay, ending.due)
+    if is_worth_retrying(ending.due, job.failures + 1, next_attempt, timeline, policy, now) {
+      return :retrying(Retry { due: ending.due, detail: ending.detail, next_attempt })
+    }
+  }
+
+  :ended(ending)
+}
+
+// Whether a due time whose last attempt failed should have another.
+fn is_worth_retrying(
+  due: Moment,
+  failures: Int,
+  next_attempt: Moment,
+  timeline: Timeline,
+  policy: Policy?,
+  now: Moment,
+) -> Bool {
+  rules = policy else return false
+  rules.repeat == :safe
+    and failures <= rules.retries
+    and max(next_attempt, now) - due <= rules.max_late
+    and not is_superseded(due, timeline, rules, now)
+}
+
 // A job that only wants its latest due time has no use for a retry once a newer one has come.
-fn should_retry(
+fn is_superseded(due: Moment, timeline: Timeline, policy: Policy, until: Moment) -> Bool {
+  policy.missed == :latest and timeline.next(due) is some(newer) and newer <= until
+}
+
+fn should_retry_unknown(
   job: Account,
   timeline: Timeline,
   policy: Policy,
   until: Moment,
   now: Moment,
 ) -> Bool {
-  is_superseded =
-    policy.missed == :latest and timeline.next(job.through) is some(newer) and newer <= until
   job.phase == :may_retry
     and policy.repeat == :safe
     and job.through <= until
     and now - job.through <= policy.max_late
-    and not is_superseded
+    and not is_superseded(job.through, timeline, policy, until)
 }

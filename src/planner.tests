@@ -1,7 +1,9 @@
 import system { FakeDisk }
 import ./account { Ending }
-import ./jobs { Missed, Repeat }
-import ./samples { account_after, at, calendar_of, ended, span_of, started, too_late, utc }
+import ./jobs { Missed, Repeat, Retries }
+import ./samples {
+  account_after, at, calendar_of, ended, retrying, span_of, started, too_late, utc,
+}
 
 with Fs, Disk, FileInfo, FileControl = FakeDisk.new()
 
@@ -18,7 +20,8 @@ fn describe(event: Event) -> Text {
   match event {
     :skipped(skip) => "skip {skip.span.count}"
     :started(run) => "run {"{run.due}"[11..16]} +{run.combined?.count else 0}"
-    else => panic("the planner only skips and starts")
+    :gave_up(_) => "give up"
+    else => panic("the planner only skips, starts and gives up")
   }
 }
 
@@ -66,6 +69,66 @@ test "an unknown run is retried while it's safe, useful and wanted" {
 
   unsafe_crash = [started("10:00", :unsafe), ended("10:00", :unknown)]
   expect catch_up(unsafe_crash, policy_of(:all), at("11:30")) == "run 11:00 +0"
+}
+
+fn with_retries(retries: Retries, missed: Missed = :all, max_late: Duration = forever) -> Policy {
+  Policy { ..policy_of(missed, max_late), retries, retry_delay: 10m }
+}
+
+fn waiting_until(next_attempt: Str) -> List<Event> {
+  [started("10:00", :safe), retrying("10:00", next_attempt)]
+}
+
+test "a retry starts at its fixed time, and later times wait behind it" {
+  waiting = waiting_until("11:30")
+  expect catch_up(waiting, with_retries(1), at("11:30") - instant) == ""
+  expect catch_up(waiting, with_retries(1), at("11:30")) == "run 10:00 +0, run 11:00 +0"
+  expect catch_up(waiting, with_retries(1, max_late: 90m), at("11:30")).starts_with("run 10:00")
+}
+
+test "a retry is given up as soon as it's not allowed, useful or wanted" {
+  waiting = waiting_until("11:30")
+  unsafe = Policy { ..with_retries(1), repeat: :unsafe }
+  policy: Policy? = each(none, unsafe, with_retries(0), with_retries(1, max_late: 89m))
+  expect catch_up(waiting, policy, at("10:30")) == "give up"
+  expect catch_up(waiting, with_retries(1, max_late: 90m), at("11:30") + instant)
+    == "give up, run 11:00 +0"
+  expect catch_up(waiting, with_retries(1, :latest), at("11:00") - instant) == ""
+  expect catch_up(waiting, with_retries(1, :latest), at("11:00")) == "give up, run 11:00 +0"
+}
+
+// Returns the time that's fixed for the next attempt, if the one that's going fails now.
+fn next_attempt_after(events: [Event], policy: Policy?, now: Str) -> Moment? {
+  job = account_after([hourly()] + events)
+  failure = Ending { due: job.through, outcome: :failed }
+  event = after_attempt(job, Timeline.load(job.eras), policy, failure, at(now))
+  expect job.accepts(event)
+  if event is :retrying(retry) { retry.next_attempt } else { none }
+}
+
+test "a failure is retried only if its run was safe, and another attempt could start" {
+  first = [started("10:00", :safe)]
+  expect next_attempt_after(first, with_retries(1, max_late: 15m), "10:05") == at("10:15")
+  expect next_attempt_after(first, with_retries(1, max_late: 15m), "10:06") is none
+  expect next_attempt_after(first, with_retries(1, :latest), "10:59") == at("11:09")
+  expect next_attempt_after(first, with_retries(1, :latest), "11:00") is none
+  expect next_attempt_after(first, each(none, with_retries(0)), "10:05") is none
+  expect next_attempt_after([started("10:00", :unsafe)], with_retries(1), "10:05") is none
+
+  second = waiting_until("10:15") + first
+  expect next_attempt_after(second, with_retries(1), "10:20") is none
+  expect next_attempt_after(second, with_retries(2), "10:20") == at("10:30")
+}
+
+test "a failure after the clock was set back isn't retried before its due time" {
+  expect next_attempt_after([started("10:00", :safe)], with_retries(1), "08:00") == at("10:00")
+}
+
+test "the times that wait behind a retry set no alarm" {
+  job = account_after([hourly()] + waiting_until("11:30"))
+  timeline = Timeline.load(job.eras)
+  expect next_alarm(job, timeline, with_retries(1, :all)) == at("11:30")
+  expect next_alarm(job, timeline, with_retries(1, :latest)) == at("11:00")
 }
 
 test "nothing is due again after the clock is set back" {
