@@ -186,7 +186,7 @@ fn Entry.retries(self, repeat: Repeat) -> Retries {
 }
 
 fn Entry.delay(self) -> Duration {
-  if time.parse_duration(@value) is some(delay) and 0s < delay < forever { return delay }
+  if time.parse_duration(@value) is some(delay) and delay > 0s { return delay }
   fail @mistake("must be a time above zero such as 90s, 12h or 7d")
 }
 

@@ -1015,6 +1015,193 @@ test "with no room for one run, the runner exits with 1 and uses up no due time"
   })
 }
 
+// Declares a safe job that has retries.
+fn retried_job(
+  name: Str,
+  retries: Int,
+  delay: Str = "10m",
+  cron: Str = "@hourly",
+  missed: Str = "all",
+  max_late: Str = "forever",
+) -> Text {
+  job(name, cron, missed, max_late, "safe") + "retries = {retries}\nretry_delay = {delay}\n"
+}
+
+// Returns the outcome and the detail of each of a job's rows in `history`.
+fn details(name: Str) -> List<Text> {
+  listed_history().filter(row => row.job == name).map(row => "{row.outcome}: {row.detail}")
+}
+
+test "a runner retries on time until the retries are used up, and other jobs carry on" {
+  with_jobs(retried_job("fetch", 2, "62s") + job("mail", "31 10 * * *"), () => {
+    script("fetch", code: 7)
+    script("mail")
+    go_down_for(90m)
+    runner = start_command("run")
+    wait(62_900ms)
+    expect starts() == "fetch 10:00, mail 10:31"
+    expect details("fetch") == ["retrying: exit code 7"]
+    wait(200ms)
+    expect details("fetch") == ["running: attempt 2"]
+    wait(5m)
+    expect details("fetch") == ["failed: exit code 7, attempt 3"]
+    expect starts() == "fetch 10:00, mail 10:31, fetch 10:00, fetch 10:00"
+    expect runner.stderr().contains(
+      "fetch: retrying 2027-03-01T10:00:00Z (exit code 7), next attempt at 2027-03-01T10:31:03Z"
+    )
+  })
+}
+
+test "each attempt has a fresh timeout, and one that times out is retried" {
+  with_jobs(retried_job("fetch", 1, "1s") + "timeout = 10s", () => {
+    script("fetch", takes: 1h)
+    go_down_for(90m)
+    _ = start_command("run")
+    wait(10_500ms)
+    expect details("fetch") == ["retrying: timed out"]
+    script("fetch", takes: 9s)
+    wait(11s)
+    expect details("fetch") == ["completed: attempt 2"]
+  })
+}
+
+test "a stop or a crash during the wait changes neither the time nor the count" {
+  with_jobs(retried_job("fetch", 1), () => {
+    script("fetch", code: 1)
+    go_down_for(90m)
+    runner = start_command("run")
+    wait(1m)
+    how = each(Stop.all)
+    if how == :power_cut {
+      power_loss()
+    } else {
+      runner.signal(if how == :sigterm { :term } else { :kill })
+    }
+
+    wait(1s)
+    write_file(jobs_file, retried_job("fetch", 1, each("1s", "5h")))
+    expect run_command("resolve fetch 2027-03-01T10:00:00Z {each("failed", "completed")}").exit_code
+      == 1
+
+    move_clock(at("10:40") - Clock.now())
+    run_once()
+    expect details("fetch") == ["retrying: exit code 1"] and output_of("unknown") == ""
+    move_clock(2s)
+    run_once()
+    expect details("fetch") == ["failed: exit code 1, attempt 2"]
+  })
+}
+
+test "once leaves a retry whose time comes after it began" {
+  with_jobs(retried_job("fetch", 5, "10s") + job("slow"), () => {
+    script("fetch", code: 1)
+    script("slow", takes: 1m)
+    go_down_for(90m)
+    run_once()
+    expect starts() == "fetch 10:00, slow 10:00"
+  })
+}
+
+test "an interrupted attempt uses up no retry, and earlier failures still count" {
+  with_jobs(retried_job("fetch", 2, "1s"), () => {
+    script("fetch", takes: 10s, code: 1)
+    go_down_for(90m)
+    _ = start_command("run")
+    wait(15s)
+    power_loss()
+    expect details("fetch") == ["unknown: the runner died, attempt 2"]
+
+    _ = start_command("run")
+    wait(5m)
+    expect details("fetch") == ["failed: exit code 1, attempt 4"]
+    expect attempts_started().last() == "CATCHUP_ATTEMPT=4"
+  })
+}
+
+test "a run that's resolved as failed isn't retried" {
+  with_jobs(retried_job("fetch", 2, "1s"), () => {
+    crash_during(["fetch"])
+    expect output_of("resolve fetch 2027-03-01T10:00:00Z failed") == ""
+    move_clock(1m)
+    run_once()
+    expect starts() == "fetch 10:00"
+  })
+}
+
+test "a reload that rules a retry out fails it for good, even with no room for a run" {
+  slow = job("slow", "31 10 * * *")
+  with_jobs(slow + retried_job("fetch", 3), () => {
+    script("slow", takes: 5m)
+    script("fetch", code: 1)
+    go_down_for(90m)
+    leave_room_for(each(1, 2))
+    runner = start_command("run")
+    wait(2m)
+    changed =
+      each("", job("fetch"), retried_job("fetch", 0), retried_job("fetch", 3, max_late: "40m"))
+    for declared in [changed, retried_job("fetch", 9)] {
+      write_file(jobs_file, slow + declared)
+      runner.signal(:hup)
+      wait(1s)
+      expect details("fetch") == ["failed: exit code 1"]
+    }
+
+    wait(20m)
+    expect starts() == "fetch 10:00, slow 10:31"
+  })
+}
+
+test "a job that changes during an attempt is retried only if it was safe, and still is" {
+  safe = retried_job("fetch", 3, "1s")
+  (before, after) = each((job("fetch"), safe), (safe, job("fetch")), (safe, ""))
+  with_jobs(before, () => {
+    script("fetch", takes: 10s, code: 1)
+    go_down_for(90m)
+    runner = start_command("run")
+    wait(1s)
+    write_file(jobs_file, after)
+    runner.signal(:hup)
+    wait(1m)
+    expect details("fetch") == ["failed: exit code 1"]
+  })
+}
+
+test "with missed = latest, a newer time fails the retrying one and starts on time" {
+  with_jobs(retried_job("fetch", 3, "5h", missed: "latest"), () => {
+    script("fetch", code: 1)
+    go_down_for(119m + 2s)
+    _ = start_command("run")
+    wait(57_900ms)
+    expect details("fetch") == ["retrying: exit code 1"]
+    wait(200ms)
+    expect details("fetch") == ["failed: exit code 1", "running: "]
+  })
+}
+
+test "a retry that gets too late while its intent is being saved has failed" {
+  with_jobs(retried_job("fetch", 3, "1m", max_late: "40m"), () => {
+    script("fetch", code: 5)
+    go_down_for(90m)
+    _ = start_command("run")
+    wait(10s)
+    resolver = io.lock(journal_file)
+    wait(11m)
+    _ = take resolver
+    wait(1s)
+    expect details("fetch") == ["failed: exit code 5"] and starts() == "fetch 10:00"
+  })
+}
+
+test "a delay of thousands of years is saved and read back" {
+  with_jobs(retried_job("fetch", 1, each("9000y", "36000y")), () => {
+    script("fetch", code: 1)
+    go_down_for(90m)
+    go_down_for(24h)
+    run_once()
+    expect details("fetch") == ["retrying: exit code 1"]
+  })
+}
+
 // The rest of these tests count hours from the midnight that their first day begins with.
 fn hour_of(text: Str) -> Int {
   since_midnight = (time.parse(text) else panic("{text} isn't a time")) - at("00:00")

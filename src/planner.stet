@@ -167,9 +167,13 @@ fn is_worth_retrying(
   now: Moment,
 ) -> Bool {
   rules = policy else return false
+
+  // `forever` is only about 31 years, and a delay may be longer.
+  is_fixed_too_late = rules.max_late != forever and next_attempt - due > rules.max_late
   rules.repeat == :safe
     and failures <= rules.retries
-    and max(next_attempt, now) - due <= rules.max_late
+    and now - due <= rules.max_late
+    and not is_fixed_too_late
     and not is_superseded(due, timeline, rules, now)
 }
 

@@ -21,7 +21,7 @@ import ./planner
 const clock_check_interval = 5s
 
 // Without this, a safe job that the system keeps failing to start would fill the journal.
-const retry_delay = 10s
+const pause_after_unknown = 10s
 
 type Runner {
   lock: net.Conn,  // a copy of the lock on the state folder
@@ -34,7 +34,7 @@ type Runner {
   own_files: Size,  // how many files are open when no command is running
   // The job that was first to find no room for its command, as an index into `timelines`.
   first_in_line: Size? = none,
-  retry_at: Map<Text, MonotonicTime> = Map(),
+  paused_until: Map<Text, MonotonicTime> = Map(),
   warned_of_clock: Set<Text> = Set(),
 }
   claim jobs.is_by_name(@declared)
@@ -69,7 +69,7 @@ fn Runner.serve(
     var signal = @start_due_jobs(if mode == :once { began } else { Clock.now() }, signals)
     if signal is none {
       if mode == :once and @commands.is_empty() { return none }
-      signal = @wait(if mode == :once { none } else { @next_due() }, signals)
+      signal = @wait(if mode == :once { none } else { @next_alarm() }, signals)
     }
 
     signal = most_urgent(signal, signals)
@@ -118,17 +118,18 @@ fn Runner.warn_of_clock(edit self) {
   }
 }
 
-fn Runner.is_delayed(self, name: Str) -> Bool {
-  @retry_at.get(name) is some(time) and Clock.monotonic() < time
+fn Runner.is_paused(self, name: Str) -> Bool {
+  @paused_until.get(name) is some(time) and Clock.monotonic() < time
 }
 
 // A job that can't start yet is left out, since its due time may have passed.
-fn Runner.next_due(self) -> Moment? {
+fn Runner.next_alarm(self) -> Moment? {
   if @first_in_line is not none { return none }
   @timelines
     .filter_map((name, timeline) => {
       job = @journal.account(name)
-      if job.is_running() or @is_delayed(name) { none } else { timeline.next(job.through) }
+      if job.is_running() or @is_paused(name) { return none }
+      planner.next_alarm(job, timeline, @declared.get(name)?.policy)
     })
     .min()
 }
@@ -225,6 +226,7 @@ fn Runner.start_due_jobs(
     fail error.other("the limit on open files leaves no room for a run, so raise it (ulimit -Hn)")
   }
 
+  @give_up_retries(until)
   names = @timelines.keys()
   first = @first_in_line else 0
   for offset in 0..names.size {
@@ -235,7 +237,7 @@ fn Runner.start_due_jobs(
     }
 
     name = names[index]
-    if @is_delayed(name) { continue }
+    if @is_paused(name) { continue }
     while @next_event(name, until) is some(event) {
       if signals.next(0s) is some(signal) { return signal }
 
@@ -248,6 +250,14 @@ fn Runner.start_due_jobs(
 
   @first_in_line = none
   none
+}
+
+// This doesn't wait for a job's turn, since a later reload could then revive its retry.
+fn Runner.give_up_retries(edit self, until: Moment) {
+  for name in @timelines.keys() {
+    if not @journal.account(name).is_retrying() { continue }
+    if @next_event(name, until) is some(:gave_up(due)) { @record(name, :gave_up(due)) }
+  }
 }
 
 fn Runner.next_event(self, name: Str, until: Moment) -> Event? {
@@ -264,23 +274,20 @@ fn Runner.next_event(self, name: Str, until: Moment) -> Event? {
   claim last planner.next_event returned planned and identical(planned, result)
 
   now = Clock.now()
-  timeline = @timelines.get(name) else panic("every adopted job has a timeline")
   policy = @declared.get(name)?.policy
-  planner.next_event(@journal.account(name), timeline, policy, min(until, now), now)
+  planner.next_event(@journal.account(name), @timeline(name), policy, min(until, now), now)
 }
 
 fn Runner.launch(edit self, name: Str, due: Moment) {
   job = @declared.get(name) else panic("a removed job is never started")
-  attempt = @journal.account(name).attempts
 
-  // Saving and logging the intent may have taken any time. An earlier attempt is still in doubt.
+  // Saving and logging the intent may have taken any time.
   if Clock.now() - due > job.policy.max_late {
-    outcome: Outcome = if attempt > 1 { :unknown } else { :skipped }
-    @record(name, :ended(Ending { due, outcome, detail: "too late to start" }))
+    @record(name, too_late_to_start(@journal.account(name)))
     return
   }
 
-  started = launcher.start(job, due, attempt, @lock)
+  started = launcher.start(job, due, @journal.account(name).attempts, @lock)
   if not @commands.add(name, started, job.timeout, launcher.stop_options) {
     panic("an account refuses a start while its job is running")
   }
@@ -288,16 +295,32 @@ fn Runner.launch(edit self, name: Str, due: Moment) {
   @command_count += 1
 }
 
+// If there was an earlier attempt, its failure stands, or it's still in doubt.
+fn too_late_to_start(job: Account) -> Event {
+  if job.follows_failure { return :gave_up(job.through) }
+  outcome: Outcome = if job.attempts > 1 { :unknown } else { :skipped }
+  :ended(Ending { due: job.through, outcome, detail: "too late to start" })
+}
+
 fn Runner.record_exits(edit self, is_stopping: Bool) {
   while @commands.next() is some(news) {
     :exited(name, result) = news else panic("a job's streams aren't piped")
     @command_count -= 1
     ending = launcher.ending(@journal.account(name).through, result.status, is_stopping)
-    @record(name, :ended(ending))
+    @record(name, @after_attempt(name, ending))
     if @journal.account(name).phase == :may_retry {
-      @retry_at[name] = Clock.monotonic() + retry_delay
+      @paused_until[name] = Clock.monotonic() + pause_after_unknown
     }
   }
+}
+
+fn Runner.after_attempt(self, name: Str, ending: Ending) -> Event {
+  policy = @declared.get(name)?.policy
+  planner.after_attempt(@journal.account(name), @timeline(name), policy, ending, Clock.now())
+}
+
+fn Runner.timeline(self, name: Str) -> read Timeline {
+  @timelines.get(name) else panic("every adopted job has a timeline")
 }
 
 // It logs first, so that a run's result can still be found if the disk fails.
