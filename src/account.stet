@@ -58,6 +58,9 @@ pub type Account {
   pub readonly follows_failure: Bool = false,
   // The due times whose outcome is unknown, oldest first.
   pub readonly unknown: List<Moment> = [],
+  // The newest due time that has completed, and the newest with a failure. Resolving counts too.
+  pub readonly last_completed: Moment? = none,
+  pub readonly last_failed: Moment? = none,
   // Every event that the account has accepted, in order.
   pub readonly accepted: ProofOnly<List<Event>> = proof_only([]),
 }
@@ -83,6 +86,8 @@ pub type Account {
   claim if @follows_failure { @phase is :retrying(_) | :running(:safe) }
   claim if @phase is :retrying(next_attempt) { @follows_failure and @through <= next_attempt }
   claim @unknown == unknown_after(@accepted)
+  claim @last_completed == newest_with(@accepted, :completed)
+  claim @last_failed == newest_with(@accepted, :failed)
   claim every event in @accepted { is_remembered(event, @through, @phase, @unknown) }
   claim every due in @unknown {
     due < @through or (due == @through and @phase is :settled | :may_retry)
@@ -199,6 +204,22 @@ spec fn unknown_after(events: [Event]) -> [Moment] {
   }
 }
 
+// Returns the due time of an attempt that an event says has ended in this way.
+spec fn due_with(event: Event, outcome: Outcome) -> Moment? {
+  match event {
+    :ended(ending) | :resolved(ending) if ending.outcome == outcome => ending.due
+    :retrying(retry) if outcome == :failed => retry.due
+    else => none
+  }
+}
+
+spec fn newest_with(events: [Event], outcome: Outcome) -> Moment? {
+  latest = events.last() else return none
+  earlier = newest_with(events[..events.size - 1], outcome)
+  due = due_with(latest, outcome) else return earlier
+  max(due, earlier else due)
+}
+
 // So whoever replays the same events gets the same account.
 pub proof fn events_decide_all(a: Account, b: Account) {
   require identical(a.accepted, b.accepted)
@@ -212,6 +233,12 @@ pub fn Account.is_retrying(self) -> Bool { @phase is :retrying(_) }
 
 // Returns the latest time that the account knows to have passed.
 pub fn Account.reached(self) -> Moment { max(@through, @eras.last()?.from else @through) }
+
+// Returns the newest due time with a failure, unless it or a newer one has completed.
+pub fn Account.failing(self) -> Moment? {
+  failed = try @last_failed
+  if @last_completed is some(completed) and completed >= failed { none } else { failed }
+}
 
 pub fn Account.accepts(self, event: Event) -> Bool {
   match event {
@@ -314,5 +341,17 @@ pub fn Account.apply(edit self, event: Event) -> Bool {
     }
   }
 
+  // An older run may be resolved after a newer one has ended.
+  match event {
+    :ended(ending) | :resolved(ending) => {
+      if ending.outcome == :completed { @last_completed = newer(@last_completed, ending.due) }
+      if ending.outcome == :failed { @last_failed = newer(@last_failed, ending.due) }
+    }
+    :retrying(retry) => @last_failed = newer(@last_failed, retry.due)
+    :scheduled(_) | :skipped(_) | :started(_) | :gave_up(_) => {}
+  }
+
   true
 }
+
+fn newer(known: Moment?, due: Moment) -> Moment { max(known else due, due) }

@@ -87,6 +87,23 @@ test "an interrupted attempt isn't a failure, and each due time has its own coun
   expect job.attempts == 1 and job.failures == 0
 }
 
+test "a job is failing until that time or a newer one completes, in whatever order that's learned" {
+  var job = Account.new()
+  for due in ["10:00", "11:00", "12:00", "13:00"] {
+    expect job.apply(started(due, :unsafe)) and job.apply(ended(due, :unknown))
+  }
+
+  expect job.failing() is none and job.last_completed is none
+  expect job.apply(resolved("12:00", :failed)) and job.apply(resolved("10:00", :failed))
+  expect job.failing() == at("12:00")
+
+  [first, second] = each(["11:00", "13:00"], ["13:00", "11:00"])
+  expect job.apply(resolved(first, :completed))
+  expect (job.failing() is none) == (first == "13:00")
+  expect job.apply(resolved(second, :completed))
+  expect job.failing() is none and job.last_completed == at("13:00")
+}
+
 test "a new calendar can't reach back over what's been decided" {
   running = account_after([started("10:00", :safe)])
   expect not running.accepts(:scheduled(Era { from: at("09:59"), calendar: none }))

@@ -107,6 +107,7 @@ type Command =
   | status  // show what each job is doing
   | history(job: Text?)  // show what became of each due time
   | unknown  // list the runs whose outcome is unknown
+  | failing  // list the jobs that have failed, and not completed since
   | resolve(job: Text, due: time.Timestamp, outcome: resolution.Verdict)  // settle an unknown run
   | check  // check the jobs file, and show when each job is next due
 
@@ -142,6 +143,7 @@ fn perform(options: Options) {
     :status => io.write_stdout(reports.status(options.snapshot(), Clock.now()))
     :history(job) => io.write_stdout(reports.history(options.state_folder(), job))
     :unknown => io.write_stdout(reports.unknown(options.snapshot()))
+    :failing => io.write_stdout(reports.failing(options.snapshot()))
     :resolve(job, due, verdict) =>
       resolution.resolve(options.state_folder(), job, due.moment(), verdict)
     :check => io.write_stdout(reports.next_due(jobs.read(options.jobs_file()), Clock.now()))

@@ -518,9 +518,9 @@ test "status shows what's running, overdue and unknown" {
     wait(10s)
     expect output_of("status") == """
       A runner is active.
-      JOB   STATE    OVERDUE  UNKNOWN  NEXT DUE
-      bill  running  2        0        2027-03-01T13:00:00Z
-      gone  removed  0        0        -
+      JOB   STATE    OVERDUE  UNKNOWN  NEXT DUE              LAST COMPLETED
+      bill  running  2        0        2027-03-01T13:00:00Z  -
+      gone  removed  0        0        -                     -
 
       """
 
@@ -653,7 +653,7 @@ test "a runner that can't write the journal stops its commands, and exits with 1
 }
 
 test "a damaged journal stops every command that reads it, and nothing starts" {
-  command = each("run", "once", "status", "history", "unknown", "{resolve_bill} failed")
+  command = each("run", "once", "status", "history", "unknown", "failing", "{resolve_bill} failed")
   with_jobs(job("bill"), () => {
     script("bill")
     go_down_for(90m)
@@ -812,7 +812,15 @@ fn check_damage(damage: Damage, sequel: Sequel) {
     } else {
       expect read_file_bytes(journal_file) == damaged
       expect sequel != :still_going or runner.exit_code() == 1
-      for command in ["run", "once", "status", "history", "unknown", "{resolve_bill} failed"] {
+      for command in [
+        "run",
+        "once",
+        "status",
+        "history",
+        "unknown",
+        "failing",
+        "{resolve_bill} failed",
+      ] {
         expect_refusal(command)
       }
     }
@@ -879,7 +887,7 @@ fn check_suspended_report(command: Str, meanwhile: concurrent fn() -> List<Text>
 
 test "a report that's suspended at any point delays nothing, and shows a state that held" {
   set_time_limit(120s)
-  command = each("status", "history", "unknown")
+  command = each("status", "history", "unknown", "failing")
   with_jobs(job("bill") + job("stuck") + "timeout = 25s", () => {
     script("bill", takes: 10s)
     script("stuck", takes: 1h)
@@ -1199,6 +1207,39 @@ test "a delay of thousands of years is saved and read back" {
     go_down_for(24h)
     run_once()
     expect details("fetch") == ["retrying: exit code 1"]
+    expect output_of("status").contains("fetch: next attempt at ")
+  })
+}
+
+test "status shows a retry and its time, and failing lists the job until it completes" {
+  with_jobs(retried_job("fetch", 1) + job("bill") + job("gone"), () => {
+    expect output_of("failing") == ""
+    Exec.register("/bin/sh", Script {})
+    go_down_for(90m)
+    go_down_for(2h)
+    Exec.register("/bin/sh", Script { code: 1 })
+    run_once()
+    write_file(jobs_file, job("bill") + retried_job("fetch", 1))
+    run_once()
+    expect output_of("status") == """
+      No runner is active.
+      JOB    STATE     OVERDUE  UNKNOWN  NEXT DUE              LAST COMPLETED
+      fetch  retrying  1        0        2027-03-01T13:00:00Z  2027-03-01T10:00:00Z
+      bill   idle      0        0        2027-03-01T13:00:00Z  2027-03-01T10:00:00Z
+      gone   removed   0        0        -                     2027-03-01T10:00:00Z
+      fetch: next attempt at 2027-03-01T12:40:00Z
+
+      """
+    expect run_command("failing")
+      == CommandResult { stdout: "fetch 2027-03-01T11:00:00Z\nbill 2027-03-01T12:00:00Z\n" }
+
+    Exec.register("/bin/sh", Script { steps: [:sleep(1m)] })
+    _ = start_command("run")
+    wait(630s)
+    expect output_of("status").contains("fetch  running")
+    expect output_of("failing").starts_with("fetch 2027-03-01T11:00:00Z\n")
+    wait(1m)
+    expect output_of("failing") == "bill 2027-03-01T12:00:00Z\n"
   })
 }
 

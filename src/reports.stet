@@ -68,23 +68,44 @@ pub fn unknown(snapshot: Snapshot) -> Text {
   lines
 }
 
+// Has a line for each job that's failing, and nothing else.
+pub fn failing(snapshot: Snapshot) -> Text {
+  var lines = ""
+  for name, job in snapshot.accounts {
+    if not is_removed(job) and job.failing() is some(due) { lines.add("{name} {show(due)}\n") }
+  }
+
+  lines
+}
+
 // Shows the jobs as a runner last saw them. An overdue time has come, but hasn't been dealt with.
 pub fn status(snapshot: Snapshot, now: Moment) -> Text {
-  var rows = List<List<Text>>(), warnings = ""
+  var rows = List<List<Text>>(), notes = ""
   for name, job in snapshot.accounts {
     timeline = Timeline.load(job.eras)
     overdue = timeline.span(job.through, now)?.count else 0
     next = timeline.next(max(now, job.through))
-    rows.push([name, activity(job), "{overdue}", "{job.unknown.size}", show_if_any(next)])
-    if planner.clock_warning(job, now) is some(warning) { warnings.add("{name}: {warning}\n") }
+    rows.push([
+      name,
+      activity(job),
+      "{overdue}",
+      "{job.unknown.size}",
+      show_if_any(next),
+      show_if_any(job.last_completed),
+    ])
+    if job.phase is :retrying(time) { notes.add("{name}: next attempt at {show(time)}\n") }
+    if planner.clock_warning(job, now) is some(warning) { notes.add("{name}: {warning}\n") }
   }
 
   heading = if snapshot.is_runner_alive { "A runner is active." } else { "No runner is active." }
-  listing = format_table(["JOB", "STATE", "OVERDUE", "UNKNOWN", "NEXT DUE"], rows)
-  "{heading}\n{listing}{warnings}"
+  listing = format_table(["JOB", "STATE", "OVERDUE", "UNKNOWN", "NEXT DUE", "LAST COMPLETED"], rows)
+  "{heading}\n{listing}{notes}"
 }
 
 fn activity(job: Account) -> Str {
   if job.is_running() { return "running" }
-  if job.eras.last()?.calendar is none { "removed" } else { "idle" }
+  if job.is_retrying() { return "retrying" }
+  if is_removed(job) { "removed" } else { "idle" }
 }
+
+fn is_removed(job: Account) -> Bool { job.eras.last()?.calendar is none }
