@@ -1,4 +1,5 @@
 // These tests run the real main on a simulated machine, which starts on 2027-03-01 at 09:00 UTC.
+import crc
 import exec { Script }
 import io
 import random
@@ -1240,6 +1241,93 @@ test "status shows a retry and its time, and failing lists the job until it comp
     expect output_of("failing").starts_with("fetch 2027-03-01T11:00:00Z\n")
     wait(1m)
     expect output_of("failing") == "bill 2027-03-01T12:00:00Z\n"
+  })
+}
+
+fn old_line(name: Str, event: Str) -> Text {
+  body = `{"at":"1970-01-01T00:00:00Z","job":"` + name + `","event":` + event + `}`
+  "{Int(crc.crc32(0, body)).hex(8)} {body}\n"
+}
+
+// The job has missed the first days of 2020 and 2021.
+fn two_missed_years(name: Str) -> Text {
+  yearly = `"calendar":{"cron":"0 0 1 1 *","zone":"UTC"}`
+  old_line(name, `{"scheduled":{"from":"2019-06-01T00:00:00Z",` + yearly + `}}`)
+    + old_line(name, `{"scheduled":{"from":"2021-06-01T00:00:00Z"}}`)
+}
+
+// Lists a job's commands as `echo $CATCHUP_DUE $CATCHUP_ATTEMPT` would.
+fn echoed(name: Str) -> List<Text> {
+  Exec.start_settings
+    .filter(start => start.env[0].value == name)
+    .map(start => "{start.env[1].value} {start.env[2].value}")
+}
+
+test "once the network is back, a failed fetch is retried and its later times follow" {
+  yearly = "0 0 1 1 *"
+  declared = retried_job("fetch", 2, "1s", yearly)
+    + job("nap", yearly, missed: "latest")
+    + retried_job("sync", 1, "1s", yearly, missed: "latest")
+  with_jobs(declared, () => {
+    script("fetch", takes: 1ms, code: 1)
+    script("nap", takes: 3s, code: 4)
+    script("sync", takes: 1ms, code: 3)
+    write_file(journal_file, ["fetch", "nap", "sync"].map(name => two_missed_years(name)).join(""))
+    run_once()
+    expect echoed("fetch") == ["2020-01-01T00:00:00Z 1"]
+    expect output_of("history") == """
+      JOB    OUTCOME   TIMES  DUE                   DETAIL
+      fetch  retrying  1      2020-01-01T00:00:00Z  exit code 1
+      nap    combined  1      2020-01-01T00:00:00Z  into 2021-01-01T00:00:00Z
+      sync   combined  1      2020-01-01T00:00:00Z  into 2021-01-01T00:00:00Z
+      nap    failed    1      2021-01-01T00:00:00Z  exit code 4
+      sync   retrying  1      2021-01-01T00:00:00Z  exit code 3
+
+      """
+
+    script("fetch")
+    run_once()
+    expect echoed("fetch")[1..] == ["2020-01-01T00:00:00Z 2", "2021-01-01T00:00:00Z 1"]
+    expect output_of("history") == """
+      JOB    OUTCOME    TIMES  DUE                   DETAIL
+      fetch  completed  1      2020-01-01T00:00:00Z  attempt 2
+      nap    combined   1      2020-01-01T00:00:00Z  into 2021-01-01T00:00:00Z
+      sync   combined   1      2020-01-01T00:00:00Z  into 2021-01-01T00:00:00Z
+      fetch  completed  1      2021-01-01T00:00:00Z
+      nap    failed     1      2021-01-01T00:00:00Z  exit code 4
+      sync   failed     1      2021-01-01T00:00:00Z  exit code 3, attempt 2
+
+      """
+    expect output_of("failing") == "nap 2021-01-01T00:00:00Z\nsync 2021-01-01T00:00:00Z\n"
+  })
+}
+
+test "adding retries revives no failure in an old journal, and its crashed run uses none up" {
+  with_jobs(job("fetch", "0 0 1 1 *", repeat: "safe") + "retries = 1", () => {
+    script("fetch", code: 1)
+    runs = [
+      `{"started":{"due":"2020-01-01T00:00:00Z","repeat":"safe"}}`,
+      `{"ended":{"due":"2020-01-01T00:00:00Z","outcome":"failed","detail":"exit code 6"}}`,
+      `{"started":{"due":"2021-01-01T00:00:00Z","repeat":"safe"}}`,
+    ].map(event => old_line("fetch", event))
+    write_file(journal_file, two_missed_years("fetch") + runs.join(""))
+    run_once()
+    expect echoed("fetch") == ["2021-01-01T00:00:00Z 2"]
+    expect output_of("history") == """
+      JOB    OUTCOME   TIMES  DUE                   DETAIL
+      fetch  failed    1      2020-01-01T00:00:00Z  exit code 6
+      fetch  retrying  1      2021-01-01T00:00:00Z  exit code 1, attempt 2
+
+      """
+  })
+}
+
+test "retries on an unsafe job exit with 2" {
+  with_jobs(job("bill") + "retries = 1", () => {
+    expect run_command(each("check", "once", "run")) == CommandResult {
+      exit_code: 2,
+      stderr: "catchup: {jobs_file}:7: retries is above 0, so the job must be safe\n",
+    }
   })
 }
 
