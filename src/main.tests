@@ -14,6 +14,7 @@ import server/scenarios {
 
 import ./calendar { show }
 import ./model { Behavior, Declaration, ModelJob }
+import ./resolution { Verdict }
 import ./samples { at }
 
 with scenarios
@@ -1381,7 +1382,7 @@ type Step =
   | set_clock_back(Hours)
   | declare(Name, Declaration?)
   | set_behavior(Behavior)
-  | resolve(Name, runs_ago: Hours)
+  | resolve(Name, runs_ago: Hours, Verdict)
 
 type Hours = Int where 1 <= it <= 4
 
@@ -1417,11 +1418,11 @@ fn Story.play(edit self, step: Step) {
       code = if behavior == :completes { 0 } else { 1 }
       Exec.register("/bin/sh", Script { steps: [:sleep(takes)], code })
     }
-    :resolve(name, runs_ago) => {
+    :resolve(name, runs_ago, verdict) => {
       edit model = @models[Int(name)]
       due = model.starts.reversed().get(runs_ago - 1) else @hour
-      result = run_command("resolve {name} {due_at(due)} completed")
-      expect result.exit_code == if model.resolve(due) { 0 } else { 1 }
+      result = run_command("resolve {name} {due_at(due)} {verdict}")
+      expect result.exit_code == if model.resolve(due, verdict.name) { 0 } else { 1 }
     }
   }
 
@@ -1458,7 +1459,7 @@ fn Story.declare(edit self, name: Name, declaration: Declaration?) {
       if declared.is_latest { "latest" } else { "all" },
       if declared.expires { "100m" } else { "forever" },
       if declared.is_safe { "safe" } else { "unsafe" },
-    )
+    ) + "retries = {declared.retries}\nretry_delay = {60 * declared.delay - 30}m\n"
   )
   write_file(jobs_file, sections.join(""))
   if @runner is some(runner) {
@@ -1474,9 +1475,15 @@ fn Story.adopt(edit self) {
 fn Story.check(self) {
   rows = listed_history()
   expect_unknown_matches(rows)
+  @check_failing_and_status()
   for name in Name.all {
     model = @models[Int(name)]
-    expect hours_started(name.name) == model.starts
+    var expected_starts = List<Text>()
+    for index, due in model.starts {
+      expected_starts.push("{due_at(due)} {model.starts[..index + 1].count(hour => hour == due)}")
+    }
+
+    expect echoed(name.name) == expected_starts
 
     var accounted = List<Int>()
     for row in rows.filter(row => row.job == name.name) {
@@ -1490,20 +1497,42 @@ fn Story.check(self) {
   }
 }
 
+fn Story.check_failing_and_status(self) {
+  status = output_of("status")
+  var failing = ""
+  for line in status.lines()[2..] {
+    [word, state, _, _, _, last_completed] = line.words().list() else continue
+    name = Name.from_name(word) else continue
+    model = @models[Int(name)]
+    expect last_completed == (model.completed().max().map(hour => due_at(hour)) else "-")
+
+    is_retrying = model.outcomes.values().has("retrying")
+    expect (state == "retrying") == is_retrying
+    expect status.contains("{name}: next attempt at {due_at(model.next_attempt)[..16]}")
+      == is_retrying
+    if model.failing() is some(hour) { failing.add("{name} {due_at(hour)}\n") }
+  }
+
+  expect output_of("failing") == failing
+}
+
 fn draw_step(edit rng: random.Rng) -> Step {
   name = Name.all[rng.below(2)]
-  match rng.below(20) {
+  match rng.below(22) {
     0..=2 => :start_runner
     3..=4 => :stop_runner(Stop.all[rng.below(3)])
     5 => :run_once
     6..=9 => :pass_hours(1 + rng.below(4))
     10..=11 => :set_clock_back(1 + rng.below(3))
     12..=14 => {
+      is_safe = rng.below(3) > 0
       declaration = Declaration {
         period: 1 + rng.below(2),
         is_latest: rng.below(2) == 0,
         expires: rng.below(3) == 0,
-        is_safe: rng.below(3) > 0,
+        is_safe,
+        retries: if is_safe { rng.below(4) } else { 0 },
+        delay: 1 + rng.below(2),
       }
 
       :declare(name, declaration)
@@ -1511,7 +1540,8 @@ fn draw_step(edit rng: random.Rng) -> Step {
     15 => :declare(name, none)
     16 => :set_behavior(:hangs)
     17 => :set_behavior(Behavior.all[rng.below(3)])
-    else => :resolve(name, 1 + rng.below(3))
+    18..=19 => :set_behavior(if rng.below(3) == 0 { :completes } else { :exits_with_error })
+    else => :resolve(name, 1 + rng.below(3), Verdict.all[rng.below(2)])
   }
 }
 
@@ -1537,7 +1567,7 @@ test "the runner agrees with a model, through crashes, reloads and changes of th
 }
 
 test "a retry waits for a clock that was set back, and starts unless it's resolved meanwhile" {
-  meanwhile: Step = each(:run_once, :resolve(:sync, 1))
+  meanwhile: Step = each(:run_once, :resolve(:sync, 1, :completed))
   safe = Declaration { period: 1, is_latest: false, expires: false, is_safe: true }
   play_story([
     :declare(:sync, safe),

@@ -3,8 +3,17 @@
 // after half past.
 
 // A job is due at each hour that `period` divides. `expires` stands for a `max_late` of 100m, which
-// leaves just this hour and the last one useful.
-pub data Declaration { period: Period, is_latest: Bool, expires: Bool, is_safe: Bool }
+// leaves just this hour and the last one useful. A retry is fixed for the start of the hour that's
+// `delay` hours after the failure's.
+pub data Declaration {
+  period: Period,
+  is_latest: Bool,
+  expires: Bool,
+  is_safe: Bool,
+  retries: Int = 0,
+  delay: Int = 1,
+}
+
 pub type Period = Int where 1 <= it <= 2
 
 // What a command does once it's started.
@@ -19,6 +28,9 @@ pub data ModelJob {
   // The hour that each start was due.
   starts: List<Int> = [],
   was_started_safe: Bool = false,
+  // The hour that each failed attempt was due, along with the runs that were resolved as failed.
+  failures: List<Int> = [],
+  next_attempt: Int = 0,
 }
 
 fn ModelJob.latest(self) -> Int { @outcomes.keys().last() else 0 }
@@ -48,6 +60,18 @@ pub fn ModelJob.catch_up(edit self, now: Int, behavior: Behavior) {
       if @is_due(hour) { waiting.push(hour) }
     }
 
+    if @outcomes.get(latest) == "retrying" {
+      if @gives_up(now, has_newer_time: not waiting.is_empty()) {
+        @outcomes[latest] = "failed"
+      } else if now < @next_attempt {
+        return
+      } else {
+        @start(latest, now, behavior)
+      }
+
+      continue
+    }
+
     declared = @declaration else {
       for hour in waiting { @outcomes[hour] = "skipped" }
       return
@@ -66,11 +90,38 @@ pub fn ModelJob.catch_up(edit self, now: Int, behavior: Behavior) {
     } else if declared.is_latest and waiting.size > 1 {
       @outcomes[hour] = "combined"
     } else {
-      @starts.push(hour)
-      @was_started_safe = declared.is_safe
-      @outcomes[hour] = outcome_of(behavior)
+      @start(hour, now, behavior)
     }
   }
+}
+
+fn ModelJob.start(edit self, hour: Int, now: Int, behavior: Behavior) {
+  declared = @declaration else panic("a removed job isn't started")
+  @starts.push(hour)
+  @was_started_safe = declared.is_safe
+  @outcomes[hour] = outcome_of(behavior)
+  if behavior == :exits_with_error {
+    @failures.push(hour)
+    @next_attempt = now + declared.delay
+    if declared.is_safe { @outcomes[hour] = "retrying" }
+  }
+}
+
+fn ModelJob.gives_up(self, now: Int, has_newer_time: Bool) -> Bool {
+  declared = @declaration else return true
+  @failures.count(hour => hour == @latest()) > declared.retries
+    or (declared.expires and max(now, @next_attempt) > @latest() + 1)
+    or (declared.is_latest and has_newer_time)
+    or not declared.is_safe
+}
+
+pub fn ModelJob.completed(self) -> List<Int> {
+  @outcomes.keys().filter(hour => @outcomes.get(hour) == "completed")
+}
+
+pub fn ModelJob.failing(self) -> Int? {
+  if @declaration is none { return none }
+  @failures.filter(failed => @completed().all(hour => hour < failed)).max()
 }
 
 table outcome_of(behavior: Behavior) -> Text {
@@ -84,8 +135,9 @@ pub fn ModelJob.lose_runner(edit self) {
 }
 
 // Returns false unless that run's outcome was unknown.
-pub fn ModelJob.resolve(edit self, hour: Int) -> Bool {
+pub fn ModelJob.resolve(edit self, hour: Int, verdict: Str) -> Bool {
   if @outcomes.get(hour) != "unknown" { return false }
-  @outcomes[hour] = "completed"
+  @outcomes[hour] = verdict
+  if verdict == "failed" { @failures.push(hour) }
   true
 }
