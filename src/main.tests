@@ -1734,3 +1734,56 @@ test "whatever fails while the clock is set back, nothing that finished runs aga
     })
   })
 }
+
+test "a kill or a power cut at any point of a failed attempt gets no early or extra retry" {
+  set_time_limit(120s)
+  (operation, is_power_cut) = (each(1..=200), each(false, true))
+  with_jobs(retried_job("fetch", 2, cron: "0 10 * * *"), () => {
+    script("fetch", code: 1)
+    go_down_for(90m)
+    go_down_for(11m)
+    (_, crash) = sim.pause_at_file_operation(
+      operation,
+      1m,
+      () => run_command("once"),
+      runner => if is_power_cut { power_loss() } else { sim.kill(runner) },
+    )
+
+    if operation == 200 { expect crash is none }  // So no point was left out.
+    attempt = if outcomes("fetch") == ["unknown"] { 3 } else { 2 }
+    for pause in [5m, 6m] {
+      go_down_for(pause)
+      expect details("fetch") == ["retrying: exit code 1, attempt {attempt}"]
+    }
+
+    run_once()
+    expect details("fetch") == ["failed: exit code 1, attempt {attempt + 1}"]
+  })
+}
+
+test "whatever fails, a due time gets just the retries that it's allowed" {
+  set_time_limit(300s)
+  with_jobs(retried_job("fetch", 2, "3s", "0 10 1 3 *"), () => {
+    script("fetch", code: 1)
+    go_down_for(90m)
+    simulate(() => {
+      runner = start_command("run")
+      wait(2s)
+      runner.signal(:hup)
+      wait(4s)
+      stop(runner)
+      _ = run_command("once")
+    })
+
+    // One more than the attempts, since a simulation may cut the power again after the first.
+    for hour in 20..24 {
+      move_clock(at("{hour}:00") - Clock.now())
+      _ = run_command("once")
+    }
+
+    interrupted = read_file(journal_file)?.count(`"outcome":"unknown"`) else 0
+    [row] = listed_history() else panic("there's one due time")
+    expect row.outcome == "failed" and row.detail.ends_with(", attempt {3 + interrupted}")
+    expect Exec.start_settings.size <= 3 + interrupted
+  })
+}
