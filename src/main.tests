@@ -1583,6 +1583,29 @@ test "a retry waits for a clock that was set back, and starts unless it's resolv
   ])
 }
 
+// Random stories seldom have downtime right after a failure.
+test "a retry agrees with the model after downtime, whatever its job declares" {
+  declared = Declaration {
+    period: 2,
+    is_latest: each(false, true),
+    expires: each(false, true),
+    is_safe: true,
+    retries: 2,
+    delay: each(1, 2),
+  }
+
+  play_story([
+    :declare(:sync, declared),
+    :set_behavior(:exits_with_error),
+    :start_runner,
+    :pass_hours(1),
+    :stop_runner(:power_cut),
+    :pass_hours(each(1, 2, 3)),
+    each(:run_once, :start_runner),
+    :pass_hours(1),
+  ])
+}
+
 test "a retry is noticed within 5 s of the clock being put right" {
   with_jobs(job("sync", repeat: "safe"), () => {
     crash_during(["sync"])
