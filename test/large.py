@@ -1,10 +1,11 @@
 #!/usr/bin/env python3
-"""Runs the commands on a long downtime, a long journal, a long backlog and many jobs."""
+"""Runs the commands on a long downtime, a long journal, a long backlog, many jobs and retries."""
+import subprocess
 import sys
 import time
 
 sys.dont_write_bytecode = True
-from helpers import DAY, history, record, run, set_up, set_up_daily, stamp
+from helpers import COMMAND, DAY, history, record, run, set_up, set_up_daily, stamp
 
 
 def test_clock_that_began_in_1970():
@@ -27,7 +28,7 @@ def test_year_of_runs_every_minute():
             journal.write(record("poll", {"started": {"due": due, "repeat": "unsafe"}}))
             journal.write(record("poll", {"ended": {"due": due, "outcome": "completed"}}))
     run("once")
-    assert "idle" in run("status") and run("unknown") == ""
+    assert "idle" in run("status") and run("unknown") == "" and run("failing") == ""
     assert history("poll").count(("completed", 1)) == minutes + 1
 
 
@@ -42,11 +43,36 @@ def test_many_jobs():
     assert sorted(run("once").splitlines()) == sorted(names * 2)
 
 
+def test_most_retries():
+    fetch = dict(command="exit 1", repeat="safe", retries=1000, retry_delay="1us")
+    set_up_daily({"fetch": fetch}, days_missed=1)
+    runner = subprocess.Popen(COMMAND + ["run"], stderr=subprocess.PIPE, text=True)
+    try:
+        assert any(line.startswith("fetch: failed") for line in runner.stderr)
+    finally:
+        runner.terminate()
+        runner.communicate(timeout=30)
+    assert run("history").endswith("exit code 1, attempt 1001\n")
+
+
+def test_many_jobs_retrying():
+    names = [f"job{number}" for number in range(300)]
+    settings = dict(command="test $CATCHUP_ATTEMPT = 2", repeat="safe", retries=1, retry_delay="1us")
+    due = set_up_daily({name: settings for name in names}, days_missed=2)
+    for moment in due:
+        run("once")
+        assert run("failing").splitlines() == [f"{name} {moment}" for name in names]
+    run("once")
+    assert run("failing") == ""
+
+
 for test in [
     test_clock_that_began_in_1970,
     test_year_of_runs_every_minute,
     test_long_backlog,
     test_many_jobs,
+    test_most_retries,
+    test_many_jobs_retrying,
 ]:
     began = time.monotonic()
     test()

@@ -98,6 +98,39 @@ def test_shutdown_that_signals_every_process():
         assert history(name) == [("unknown", 1)], history(name)
 
 
+def test_retries_in_real_time():
+    command = ("echo $CATCHUP_ATTEMPT $(date +%s.%N) >> starts; "
+               "test $CATCHUP_ATTEMPT = 3 && echo > fetched")
+    fetch = dict(command=command, repeat="safe", retries=5, retry_delay="1s")
+    [due] = set_up_daily({"fetch": fetch}, days_missed=1)
+    run("once")
+    assert history("fetch") == [("retrying", 1)] and run("failing") == f"fetch {due}\n"
+    stop_runner_with(signal.SIGTERM, once_written=["fetched"])
+    starts = [line.split() for line in wait_for_line("starts").splitlines()]
+    assert [attempt for attempt, _ in starts] == ["1", "2", "3"], starts
+    times = [float(moment) for _, moment in starts]
+    assert all(later - earlier >= 1 for earlier, later in zip(times, times[1:])), times
+
+
+def processor_seconds(process):
+    fields = pathlib.Path(f"/proc/{process.pid}/stat").read_text().split()
+    return (int(fields[13]) + int(fields[14])) / os.sysconf("SC_CLK_TCK")
+
+
+def test_runner_sleeps_while_times_wait_behind_a_retry():
+    fetch = dict(command="echo > failed; exit 1", repeat="safe", retries=1, retry_delay="1h")
+    set_up_daily({"fetch": fetch}, days_missed=3)
+    runner = subprocess.Popen(COMMAND + ["run"])
+    try:
+        wait_for_line("failed")
+        before = processor_seconds(runner)
+        time.sleep(2)
+        assert processor_seconds(runner) - before < 0.2
+    finally:
+        runner.kill()
+        runner.wait()
+
+
 def bytes_read(process):
     return int(pathlib.Path(f"/proc/{process.pid}/io").read_text().split()[1])
 
@@ -133,4 +166,6 @@ test_killed_runner()
 test_leftovers_end_before_the_next_run()
 test_sigterm()
 test_shutdown_that_signals_every_process()
+test_retries_in_real_time()
+test_runner_sleeps_while_times_wait_behind_a_retry()
 test_suspended_report()
