@@ -74,6 +74,20 @@ pub type Account {
     if @accepted[later] is :started(_) { phase_after(@accepted[..later]) is not :running(_) }
   }
 
+  // A time that's retrying holds up later ones, and only a time whose last attempt failed is given
+  // up.
+  claim every later in 0..@accepted.size {
+    if covered(@accepted[later]) is some((first, _)) and ends_with_failure(@accepted[..later]) {
+      first == through_after(@accepted[..later])
+    }
+  }
+
+  claim every later in 0..@accepted.size {
+    if @accepted[later] is :gave_up(due) {
+      ends_with_failure(@accepted[..later]) and due == through_after(@accepted[..later])
+    }
+  }
+
   claim calendar.is_in_order(@eras)
 
   // The rest say what the fields remember of those events.
@@ -214,10 +228,22 @@ spec fn due_with(event: Event, outcome: Outcome) -> Moment? {
 }
 
 spec fn newest_with(events: [Event], outcome: Outcome) -> Moment? {
+  claim if result is some(newest) {
+    any event in events { due_with(event, outcome) == newest }
+  }
+
+  claim every event in events {
+    if due_with(event, outcome) is some(due) { result is some(newest) and due <= newest }
+  }
+
   latest = events.last() else return none
   earlier = newest_with(events[..events.size - 1], outcome)
   due = due_with(latest, outcome) else return earlier
   max(due, earlier else due)
+}
+
+spec fn has_recovered(events: [Event], failed: Moment) -> Bool {
+  any event in events { due_with(event, :completed) is some(due) and due >= failed }
 }
 
 // So whoever replays the same events gets the same account.
@@ -236,6 +262,17 @@ pub fn Account.reached(self) -> Moment { max(@through, @eras.last()?.from else @
 
 // Returns the newest due time with a failure, unless it or a newer one has completed.
 pub fn Account.failing(self) -> Moment? {
+  claim if result is some(due) {
+    (any event in @accepted { due_with(event, :failed) == due })
+      and not has_recovered(@accepted, due)
+  }
+
+  claim every event in @accepted {
+    if due_with(event, :failed) is some(due) and not has_recovered(@accepted, due) {
+      result is some(newest) and due <= newest
+    }
+  }
+
   failed = try @last_failed
   if @last_completed is some(completed) and completed >= failed { none } else { failed }
 }

@@ -61,6 +61,17 @@ claim before journal.Journal.append(_, _, event) {
   }
 }
 
+// A retry is fixed only by the planner, for a failure that has just been seen.
+claim before journal.Journal.append(_, name, event) {
+  if event is :retrying(_) {
+    (last runner.Runner.after_attempt(_, asked, ending) returned planned
+      and asked == name
+      and identical(planned, event)
+      and last launcher.ending returned seen
+      and seen == ending)
+  }
+}
+
 // An exit status is believed only if the runner hasn't been told to stop. It has read every signal
 // since it saw the exit, because a shutdown may have been the cause.
 claim before launcher.ending(_, _, is_stopping) {

@@ -89,6 +89,23 @@ pub fn next_event(
     (result is some(:started(run)) and run.due == job.through) == (is_useful and is_wanted)
   }
 
+  // A failed attempt is never retried early, or more often than the job now allows.
+  claim if job.phase is :retrying(next_attempt) and result is some(:started(run)) {
+    run.due == job.through
+      and next_attempt <= until
+      and policy is some(rules)
+      and job.failures <= rules.retries
+  }
+
+  // It's given up exactly when it must be. Otherwise it starts once its time has come.
+  claim if job.phase is :retrying(next_attempt) {
+    if must_give_up(job.through, job.failures, next_attempt, timeline, policy, now) {
+      result is some(:gave_up(_))
+    } else {
+      if next_attempt <= until { result is some(:started(_)) } else { result is none }
+    }
+  }
+
   if job.is_running() { return none }
   if job.phase is :retrying(next_attempt) {
     if not is_worth_retrying(job.through, job.failures, next_attempt, timeline, policy, now) {
@@ -127,6 +144,22 @@ pub fn next_event(
   :started(Run { due, repeat: rules.repeat, combined })
 }
 
+spec fn must_give_up(
+  due: Moment,
+  failures: Int,
+  next_attempt: Moment,
+  timeline: Timeline,
+  policy: Policy?,
+  now: Moment,
+) -> Bool {
+  rules = policy else return true
+  rules.repeat == :unsafe
+    or failures > rules.retries
+    or now - due > rules.max_late
+    or (next_attempt - due > rules.max_late and rules.max_late != forever)
+    or (rules.missed == :latest and timeline.is_due_by(due, now))
+}
+
 // Returns when a job that isn't running will next have a step, if that depends only on the clock.
 pub fn next_alarm(job: Account, timeline: Timeline, policy: Policy?) -> Moment? {
   next_due = timeline.next(job.through)
@@ -146,6 +179,24 @@ pub fn after_attempt(
   ending: Ending,
   now: Moment,
 ) -> Event {
+  claim if result is not :retrying(_) { result is :ended(same) and same == ending }
+
+  // Only a safe run's failure is retried, and never before its whole delay has passed.
+  claim if result is :retrying(retry) {
+    ending.outcome == :failed
+      and job.phase == :running(:safe)
+      and retry.due == ending.due
+      and retry.detail == ending.detail
+      and policy is some(rules)
+      and retry.next_attempt == max(now + rules.retry_delay, ending.due)
+  }
+
+  claim if ending.outcome == :failed and job.phase == :running(:safe) and policy is some(rules) {
+    next_attempt = max(now + rules.retry_delay, ending.due)
+    (result is :ended(_))
+      == must_give_up(ending.due, job.failures + 1, next_attempt, timeline, policy, now)
+  }
+
   if ending.outcome == :failed and job.phase == :running(:safe) and policy is some(rules) {
     // The clock may have been set back during the attempt, and nothing runs before it's due.
     next_attempt = max(now + rules.retry_delay, ending.due)

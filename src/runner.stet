@@ -221,6 +221,10 @@ fn Runner.start_due_jobs(
   until: Moment,
   signals: sockets.SignalQueue,
 ) -> unix.SignalKind? {
+  claim if succeeds {
+    (result is some(:term | :int)) == (sockets.SignalQueue.next returned some(:term | :int))
+  }
+
   capacity = launcher.capacity(@own_files)
   if capacity == 0 and @command_count == 0 {
     fail error.other("the limit on open files leaves no room for a run, so raise it (ulimit -Hn)")
@@ -315,6 +319,18 @@ fn Runner.record_exits(edit self, is_stopping: Bool) {
 }
 
 fn Runner.after_attempt(self, name: Str, ending: Ending) -> Event {
+  // The planner is given this job's own account, timeline and policy, and a new clock reading.
+  claim before planner.after_attempt(job, timeline, policy, seen, now) {
+    identical(job, @journal.account(name))
+      and identical(@timelines.get(name), some(timeline))
+      and policy == @declared.get(name)?.policy
+      and seen == ending
+      and last Clock.now returned reading
+      and reading == now
+  }
+
+  claim last planner.after_attempt returned planned and identical(planned, result)
+
   policy = @declared.get(name)?.policy
   planner.after_attempt(@journal.account(name), @timeline(name), policy, ending, Clock.now())
 }
