@@ -26,6 +26,7 @@ None.
 - Different jobs run side by side. Times that come while a job is running count as missed.
 - A run that's exactly `max_late` late still starts. One that gets later than that while its intent is
   being saved is skipped. If it's a retry, it stays unknown or ends as failed, as the last attempt did.
+- `max_late = forever` skips only times that are over 31 years old. It rules out no `retry_delay`.
 - A run that's short of open files waits as overdue, and `max_late` and `missed` apply at its turn.
   Jobs then take turns, one run each. `once` still looks only at times that had come when it began.
 - With no room for even one run, a runner exits with 1 and skips nothing, even if nothing is due.

@@ -16,6 +16,7 @@ Jobs go in ~/.config/catchup/jobs.conf, or the file that `--jobs` names.
     max_late = 2d
     repeat   = safe
     timeout  = 1h
+    retries  = 5
 
     # Every day needs its line, and no day may have two.
     [diary]
@@ -27,22 +28,39 @@ Jobs go in ~/.config/catchup/jobs.conf, or the file that `--jobs` names.
 
 | Key | Meaning |
 |-|-|
-| `command` | A line for /bin/sh. It gets the runner's folder, variables and output, with `CATCHUP_JOB` and `CATCHUP_DUE` added. Exit code 0 means that it completed |
+| `command` | A line for /bin/sh. It gets the runner's folder, variables and output, with `CATCHUP_JOB`, `CATCHUP_DUE` and `CATCHUP_ATTEMPT` added. The last counts that due time's starts from 1. Exit code 0 means that it completed |
 | `calendar` | Cron's five fields, or a shorthand such as `@hourly` |
 | `zone` | The calendar's time zone. If it's left out, that's **UTC**, and not the machine's zone |
 | `missed` | `all` runs each missed time, oldest first. `latest` runs the newest, and combines the rest into it |
 | `max_late` | How late a run may start, such as `90s`, `12h`, `7d` or `forever`. Older times are skipped |
 | `repeat` | `safe` if running twice is harmless, so that an interrupted run is retried. Otherwise `unsafe` |
 | `timeout` | How long a run may take before it's stopped, and fails. There's no limit if it's left out |
+| `retries` | How many more attempts a due time gets after failing, from 0 to 1000. The default is 0, and any more needs `repeat = safe` |
+| `retry_delay` | The wait after each failure, by the clock, so downtime counts. The default is `1m` |
+
+## Retries
+A due time that's waiting for another attempt is `retrying`, and stays so through a stop or a crash.
+With `missed = all`, later times wait behind it. `once` starts only the retries whose time had come
+when it began. An interrupted attempt is unknown, and uses up no retry.
+
+A retrying time ends as `failed`, for good, as soon as a runner sees any of these:
+- It has failed more than the job's present `retries` times.
+- Its next attempt would start more than `max_late` late.
+- The job has `missed = latest`, and a newer time has come.
+- The job has been removed or made unsafe.
 
 ## Running them
 
     catchup check      # check the jobs file, and show when each job is next due
     catchup once       # catch up on what's due now, and exit
     catchup run        # keep running. SIGHUP reloads the jobs, and SIGTERM stops it
-    catchup status     # show what's running, overdue and next
+    catchup status     # show what's running, retrying, overdue, next and last completed
     catchup history    # show what became of each due time, for all jobs or one that you name
     catchup unknown    # list the runs whose outcome a crash left unknown
+    catchup failing    # list the jobs that have failed, and not completed since
+
+`failing` prints `JOB DUE` for each job's newest due time that had a failed attempt or was resolved as
+failed, unless that time or a newer one has completed. It leaves out removed jobs.
 
 Start `catchup run` at boot or login, under something that restarts it, such as a systemd service
 with `Restart=on-failure` and `KillMode=mixed`. That mode sends SIGTERM to the runner alone. It's
@@ -70,8 +88,11 @@ the runner recovers unaided. An older version's folder is protected once this ru
 ## Limits
 - Restoring the whole state folder isn't noticed, and nor is losing the checkpoint along with the
   journal's records. The lost runs may then be started again, even if they're unsafe.
-- A suspended `status`, `history` or `unknown` doesn't delay a runner that's going. A suspended
+- A suspended `status`, `history`, `unknown` or `failing` doesn't delay a runner that's going. A suspended
   `resolve` may hold it up, with its timeouts and its stop, until that's resumed or ended.
+- A crash between an attempt's exit and the saving of its failure leaves it unknown, so it's repeated
+  without `retry_delay`.
+- Once a time has been left retrying, versions from before retries call the journal damaged.
 - Each running command takes three of the runner's open files, so about 35 fit under a hard limit
   (`ulimit -Hn`) of 128, and 330 under 1,024. Other runs wait, as overdue, until those end. If there's
   no room for even one, as under any limit below 115, the runner exits with 1 and uses up no due time.
@@ -85,6 +106,10 @@ the runner recovers unaided. An older version's folder is protected once this ru
 - It takes no start until the run before has an ending, and no calendar that reaches back over the
   times it has dealt with. Recording an ending only once the command is gone is only tested.
 - Its unknown list has exactly the runs that ended as unknown, and weren't then retried or resolved.
+- It counts exactly the latest due time's starts, and the failures that left it retrying. It takes no
+  later time while that one is retrying, and lets it be given up only if its last attempt failed.
+- It knows the newest completed time, and whether the job is failing and at which time. Printing those,
+  and leaving out removed jobs, are only tested.
 
 **Starts.**
 - A command starts only after its intent has been written and synced: under that job's name, for
@@ -114,6 +139,15 @@ time that it began, is only tested.
 - `all` combines nothing, and `latest` runs only the newest time. A job's latest run is retried if
   it's unknown, safe and still useful, unless `latest` has a newer time to run.
 
+**Retries.**
+- A time is left retrying only by the planner, after a safe run's failure, from that job's own account
+  and settings. Its next attempt is fixed for `retry_delay` after a new reading of the clock, or for
+  its due time if that's later.
+- The planner never starts that attempt before then, or after more failures than the job's present
+  `retries`. It gives up exactly for the four reasons above, and otherwise starts it once its time has come.
+- That the runner gives up promptly, and only then or when saving the intent made it too late, is only
+  tested.
+
 **Due times.** A timeline passes over none of its calendars' times, invents none, and has each once,
 even where the calendar changed. This supposes that the cron library gives a schedule's first time
 after any moment, which is only tested. So is loading the right zone.
@@ -139,10 +173,11 @@ after any moment, which is only tested. So is loading the right zone.
 ## What's only tested
 Reading the jobs file, the reports, what a command is given, and that the runner wakes on time, starts
 what the planner proposes, reloads, stops and records a crash.
-- Long random stories mix `run`, `once`, kills, power cuts, reloads, `resolve` and changes of the
-  clock. After each step, the commands started, `history` and `unknown` have to match a plain model.
+- Long random stories mix `run`, `once`, kills, power cuts, reloads, failures, `resolve` and changes
+  of the clock. After each step, the commands started, their attempts, `history`, `unknown`, `failing`,
+  and the retries and last completed times in `status` have to match a plain model.
 - Simulations add kills, power cuts, failing disks and clock jumps in the middle of `once`, `run`, a
-  reload, a `resolve`, and a clock that's being set back.
+  reload, a `resolve`, a retry, and a clock that's being set back.
 - `unknown`, `history`, `resolve` and a second runner are tried at each point of a runner's start.
 - The journal is given random damage after a finished run, a kill, a power cut or an upgrade, and
   beside a runner. A runner is also killed, and its power cut, at each of its file operations.
