@@ -1,7 +1,9 @@
 # Notes
 
 ## Open questions
-None.
+- Should a job that's put back with `first_due = previous` and a different calendar run a time that's
+  older than one it has already dealt with? Say that a daily job ran on the 2nd, and comes back as a
+  monthly one on the 3rd. For now the 1st isn't due, since a job's times are dealt with in order.
 
 ## Rules that must always hold
 1. Every due time gets one final outcome: completed, failed, combined, skipped or unknown. Once it
@@ -16,9 +18,19 @@ None.
 7. Looking at a report never holds up a runner that's going, and a report shows a state that held.
 8. No run fails or becomes unknown because other jobs used up the runner's open files.
 9. No restart, crash or reload gets a failed attempt retried early, or more often than `retries` allows.
+10. Adding a job brings in one past time at most, and none without `first_due = previous`.
+11. A stop or a crash just after a job is added doesn't lose that time.
 
 ## Other rules
-- A job's first due time is the first after a runner has seen it. A job is known by its name.
+- A job is known by its name. It's added when a runner sees it and it wasn't in force, so taking it
+  out and putting it back counts only if a runner saw that it was gone.
+- An added job is due at its calendar's times after that moment. With `first_due = previous`, it's
+  also due at the most recent one at or before it, even if the clock has been set back.
+- Rule 1 outranks `first_due`. A job that's put back doesn't get its most recent time if it has
+  already started or skipped that time, or a later one. Otherwise it does, even one from before it
+  was removed. Nothing is due before 1970.
+- A job that's put back before its missed times were skipped still has them, beside any past time.
+- If a reload adds a job during `once`, its past time starts even if that came after `once` began.
 - A changed calendar or zone applies from when a runner reads it. Times that were missed before then
   come from the old calendar, and are handled by the job's new settings.
 - A removed job's missed times are skipped, its history is kept, and a run that's going may finish.
