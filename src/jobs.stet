@@ -27,7 +27,17 @@ pub data Policy {
   retry_delay: Duration = default_retry_delay,
 }
 
-pub data Job { name: Text, command: Text, calendar: Calendar, policy: Policy, timeout: Duration }
+// Whether a job that's added waits for its next time, or is also due at its most recent one.
+pub type FirstDue = next | previous
+
+pub data Job {
+  name: Text,
+  command: Text,
+  calendar: Calendar,
+  first_due: FirstDue,
+  policy: Policy,
+  timeout: Duration,
+}
 
 pub data Unreadable { message: Text }
 
@@ -37,7 +47,18 @@ Unreadable is Shown {
 
 data Mistake { line_number: Int, message: Text }
 
-type Key = command | calendar | zone | missed | max_late | repeat | timeout | retries | retry_delay
+type Key =
+  | command
+  | calendar
+  | zone
+  | missed
+  | max_late
+  | repeat
+  | timeout
+  | retries
+  | retry_delay
+  | first_due
+
 type Entry { key: Key, value: Text, line_number: Int }
 type Section { name: Text, line_number: Int, entries: List<Entry> = [] }
 
@@ -134,6 +155,7 @@ fn Section.job(self) -> Job {
       cron: @required(:calendar).cron(),
       zone: if @get(:zone) is some(entry) { entry.zone_name() } else { "UTC" },
     },
+    first_due: if @get(:first_due) is some(entry) { entry.first_due() } else { :next },
     policy: @policy(),
     timeout: if @get(:timeout) is some(entry) { entry.duration() } else { forever },
   }
@@ -166,6 +188,10 @@ fn Entry.zone_name(self) -> Text {
   }
 
   @value
+}
+
+fn Entry.first_due(self) -> FirstDue {
+  FirstDue.from_name(@value) else fail @mistake("must be next or previous")
 }
 
 fn Entry.missed(self) -> Missed {

@@ -74,6 +74,14 @@ test "only a safe job may have retries" {
   expect mistake_in("{unsafe}\nretries = 0\nretry_delay = 5m") == "no mistake"
 }
 
+test "first_due is next unless it says previous" {
+  expect parse(backup).values()[0].first_due == :next
+  choice = each(FirstDue.all)
+  expect parse("{backup}\nfirst_due = {choice}").values()[0].first_due == choice
+  expect mistake_in("{backup}\nfirst_due = {each("now", "Previous", "next previous")}")
+    == "7: first_due must be next or previous"
+}
+
 test "a damaged file is read or refused, without a panic" (position: u8, inserted: Text) {
   cut = Int(position) % backup.size
   _ = mistake_in("{backup[..cut]}{inserted}{backup[cut..]}")

@@ -1332,6 +1332,15 @@ test "retries on an unsafe job exit with 2" {
   })
 }
 
+test "a wrong first_due exits with 2" {
+  with_jobs(job("report") + "first_due = now", () => {
+    expect run_command(each("check", "once", "run")) == CommandResult {
+      exit_code: 2,
+      stderr: "catchup: {jobs_file}:7: first_due must be next or previous\n",
+    }
+  })
+}
+
 // The rest of these tests count hours from the midnight that their first day begins with.
 fn hour_of(text: Str) -> Int {
   since_midnight = (time.parse(text) else panic("{text} isn't a time")) - at("00:00")
