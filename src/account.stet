@@ -279,7 +279,8 @@ pub fn Account.failing(self) -> Moment? {
 
 pub fn Account.accepts(self, event: Event) -> Bool {
   match event {
-    :scheduled(era) => era.from >= @reached()
+    :scheduled(era) =>
+      era.from >= @reached() and (era.past_time is not some(due) or @may_bring_in(due))
     :skipped(skip) => @may_move_on_to(skip.span.first)
     :started(run) => @may_move_on_to(run.first_due()) or @is_fair_retry(run)
     :ended(ending) => @is_running() and ending.due == @through
@@ -287,6 +288,12 @@ pub fn Account.accepts(self, event: Event) -> Bool {
     :retrying(retry) => @phase == :running(:safe) and retry.due == @through
     :gave_up(due) => @follows_failure and due == @through
   }
+}
+
+// Only a job that's being added gets a past time, and never at or behind one that's been dealt
+// with.
+pub fn Account.may_bring_in(self, past_time: Moment) -> Bool {
+  @eras.last()?.calendar is none and past_time > @through
 }
 
 fn Account.may_move_on_to(self, due: Moment) -> Bool {

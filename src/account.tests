@@ -1,4 +1,4 @@
-import ./samples { account_after, at, ended, retrying, span_of, started, too_late }
+import ./samples { account_after, at, calendar_of, ended, retrying, span_of, started, too_late }
 
 fn resolved(due: Str, outcome: Outcome) -> Event { :resolved(Ending { due: at(due), outcome }) }
 
@@ -108,4 +108,15 @@ test "a new calendar can't reach back over what's been decided" {
   running = account_after([started("10:00", :safe)])
   expect not running.accepts(:scheduled(Era { from: at("09:59"), calendar: none }))
   expect running.accepts(:scheduled(Era { from: at("10:00"), calendar: none }))
+}
+
+test "only a job that isn't in force takes a past time, and only after what's been decided" {
+  hourly = Era { from: at("12:30"), calendar: calendar_of("@hourly") }
+  var job =
+    account_after([:scheduled(Era { ..hourly, from: at("09:30") }), started("10:00", :safe)])
+  expect not job.accepts(:scheduled(Era { ..hourly, past_time: at("12:00") }))
+
+  expect job.apply(:scheduled(Era { from: at("11:30"), calendar: none }))
+  expect not job.accepts(:scheduled(Era { ..hourly, past_time: at(each("09:00", "10:00")) }))
+  expect job.accepts(:scheduled(Era { ..hourly, past_time: at(each("11:00", "12:00")) }))
 }

@@ -17,9 +17,18 @@ pub fn is_same(recorded: Calendar?, declared: Calendar?) -> Bool {
   "{a.cron}" == "{b.cron}" and a.zone == b.zone
 }
 
+// Returns the most recent time at or before `now`.
+pub fn Calendar.latest_time(self, now: Moment) -> Moment? {
+  @cron.previous(load_zone(@zone), now + instant)
+}
+
 // A calendar that gives the due times after `from`, up to and including the next era's `from`.
 // There's no calendar while the job is out of the jobs file.
-pub data Era { from: Moment, calendar: Calendar? }
+//
+// `past_time` is one more due time, for a job that was added with `first_due = previous`. It's
+// saved with the calendar, so that no crash can come between them.
+pub data Era { from: Moment, calendar: Calendar?, past_time: Moment? = none }
+  where if past_time is some(due) { due <= from }
 
 // Consecutive due times of one job. A long downtime takes no more room than a short one.
 pub data Span { first: Moment, last: Moment, count: Int } where first <= last and count >= 1
@@ -88,7 +97,8 @@ fn Period.next(self, after: Moment) -> Moment? {
   if @until is some(end) and due > end { none } else { due }
 }
 
-pub type Timeline { periods: List<Period> }
+// A past time may fall in an earlier era, and even on one of that era's own times.
+pub type Timeline { periods: List<Period>, past_times: List<Moment> }
   claim are_apart(@periods)
 
 spec fn are_apart(periods: [Period]) -> Bool {
@@ -100,7 +110,7 @@ spec fn are_apart(periods: [Period]) -> Bool {
 }
 
 pub spec fn Timeline.is_due(self, moment: Moment) -> Bool {
-  any period in @periods { period.is_due(moment) }
+  @past_times.has(moment) or any period in @periods { period.is_due(moment) }
 }
 
 pub spec fn Timeline.has_sound_crons(self) -> Bool {
@@ -154,7 +164,7 @@ pub fn Timeline.load(eras: [Era]) -> Timeline {
     })
   }
 
-  Timeline { periods }
+  Timeline { periods, past_times: eras.filter_map(era => era.past_time) }
 }
 
 // Returns the first due time that's later than `after`.
@@ -167,11 +177,17 @@ pub fn Timeline.next(self, after: Moment) -> Moment? {
     }
   }
 
+  var first: Moment? = none
   for period in @periods {
-    if period.next(after) is some(due) { return due }
+    first = period.next(after)
+    if first is not none { break }
   }
 
-  none
+  for due in @past_times {
+    if due > after { first = min(first else due, due) }
+  }
+
+  first
 }
 
 // Lists the due times that are later than `after`, and no later than `until`, oldest first.

@@ -34,6 +34,27 @@ test "each calendar gives the due times of its own era" {
   }
 }
 
+test "a past time is due once and in order, wherever it falls among an earlier era's times" {
+  (past_time, expected) = each(
+    ("00:15", ["00:15", "01:00", "02:00", "04:00"]),
+    ("01:15", ["01:00", "01:15", "02:00", "04:00"]),
+    ("02:00", ["01:00", "02:00", "04:00"]),
+    ("03:30", ["01:00", "02:00", "03:30", "04:00"]),
+  )
+
+  timeline = Timeline.load([
+    era("00:30", "@hourly"),
+    Era { from: at("02:30"), calendar: none },
+    Era { ..era("03:30", "@hourly"), past_time: at(past_time) },
+  ])
+
+  var after = Moment.epoch()
+  for due in expected {
+    expect timeline.next(after) == at(due)
+    after = at(due)
+  }
+}
+
 test "a daily job is due once on the days that the clocks change" {
   nightly = Era { from: Moment.epoch(), calendar: calendar_of("30 2 * * *", "Europe/Berlin") }
   timeline = Timeline.load([nightly])
@@ -95,7 +116,7 @@ fn minute_shown(rules: Zone, now: Moment) -> Int {
 
 // This is what `has_sound_cron` supposes, where it's likeliest to be false.
 // The changes are past ones, since governments revise those to come.
-test "wherever it's asked from, the next time is the one that a clock watcher sees" {
+test "wherever they're asked from, the next and latest times are those that a clock watcher sees" {
   schedule = each(Schedule.all)
   (zone_name, change) = each(
     ("Europe/Berlin", "2025-03-30 01:00"),
@@ -112,11 +133,14 @@ test "wherever it's asked from, the next time is the one that a clock watcher se
 
   from = utc(change) - 4h
   expected = watch_clock(schedule, rules, from, 36 * 60)
-  timeline = Timeline.load([Era { from, calendar: calendar_of(schedule.cron, zone_name) }])
+  since_earlier = watch_clock(schedule, rules, from - 24h, 36 * 60)
+  calendar = calendar_of(schedule.cron, zone_name)
+  timeline = Timeline.load([Era { from, calendar }])
   for minute in 5..=8 * 60 by 5 {
     for nudge in [-instant, 0s, instant] {
       after = from + 1m * minute + nudge
       expect timeline.next(after) == expected.first_where(due => due > after)
+      expect calendar.latest_time(after) == since_earlier.last_where(due => due <= after)
     }
   }
 
@@ -134,4 +158,9 @@ test "days of the month and of the week, up to a leap day" {
 
   timeline = Timeline.load([era("09:00", cron)])
   expect timeline.span(at("09:00"), utc("2028-02-29 00:00"))?.count == count
+}
+
+test "the latest time may be years back" {
+  expect calendar_of("0 0 29 2 *").latest_time(at("09:00")) == utc("2024-02-29 00:00")
+  expect calendar_of("0 0 29 2 *").latest_time(utc("2104-02-28 23:59")) == utc("2096-02-29 00:00")
 }

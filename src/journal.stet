@@ -49,7 +49,7 @@ fn encode(record: Record) -> Text {
 // Whether two events are identical, except that cron schedules need only print alike.
 spec fn is_saved_form(saved: Event, event: Event) -> Bool {
   if saved is :scheduled(a) and event is :scheduled(b) {
-    a.from == b.from and calendar.is_same(a.calendar, b.calendar)
+    a.from == b.from and a.past_time == b.past_time and calendar.is_same(a.calendar, b.calendar)
   } else {
     identical(saved, event)
   }
@@ -58,7 +58,8 @@ spec fn is_saved_form(saved: Event, event: Event) -> Bool {
 // Schedules have no `==`, so nor do records.
 fn is_same(first: Record, second: Record) -> Bool {
   first.job == second.job and match (first.event, second.event) {
-    (:scheduled(a), :scheduled(b)) => a.from == b.from and calendar.is_same(a.calendar, b.calendar)
+    (:scheduled(a), :scheduled(b)) =>
+      a.from == b.from and a.past_time == b.past_time and calendar.is_same(a.calendar, b.calendar)
     (:skipped(a), :skipped(b)) => a == b
     (:started(a), :started(b)) => a == b
     (:ended(a), :ended(b)) | (:resolved(a), :resolved(b)) => a == b

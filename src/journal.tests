@@ -91,6 +91,7 @@ test "any event reads back from its line" (
     :retrying(retry),
     :gave_up(now),
     :scheduled(era),
+    :scheduled(Era { ..era, past_time: min(now, run.due) }),
   )
   read_back = decode(encode(Record { at: now, job, event })) else panic("it isn't a record")
   expect read_back.at == now and read_back.job == job
