@@ -39,6 +39,11 @@ pub data Job {
   timeout: Duration,
 }
 
+// Returns the past time that the job asks for, if it's added now.
+pub fn Job.past_time(self, now: Moment) -> Moment? {
+  if @first_due == :previous { @calendar.latest_time(now) } else { none }
+}
+
 pub data Unreadable { message: Text }
 
 Unreadable is Shown {

@@ -5,8 +5,16 @@ import ./calendar { Calendar, Era, Span, Timeline, instant }
 import ./jobs { Policy }
 
 // Returns the event that puts `declared` in force, or none if it already is. The old calendar keeps
-// the due times that have passed, so an edit neither invents missed runs nor loses any.
-pub fn calendar_change(job: Account, declared: Calendar?, now: Moment) -> Event? {
+// the due times that have passed, so an edit neither invents missed runs nor loses any. `wanted` is
+// the past time that the job asks for if it's being added.
+pub fn calendar_change(
+  job: Account,
+  declared: Calendar?,
+  now: Moment,
+  wanted: Moment? = none,
+) -> Event? {
+  require if wanted is some(due) { due <= now }
+
   claim (result is none) == calendar.is_same(job.eras.last()?.calendar, declared)
   claim if result is some(event) {
     job.accepts(event)
@@ -16,7 +24,8 @@ pub fn calendar_change(job: Account, declared: Calendar?, now: Moment) -> Event?
   }
 
   if calendar.is_same(job.eras.last()?.calendar, declared) { return none }
-  :scheduled(Era { from: max(now, job.reached()), calendar: declared })
+  past_time = if wanted is some(due) and job.may_bring_in(due) { wanted } else { none }
+  :scheduled(Era { from: max(now, job.reached()), calendar: declared, past_time })
 }
 
 // Says why a job is quiet, if the clock has gone back by more than a time server's usual nudge.

@@ -205,8 +205,9 @@ fn Runner.adopt(edit self, take declared: Map<Text, Job>) {
   var names = Set.of(declared.keys())
   names.extend(@journal.accounts().keys())
   for name in names {
+    (job, now) = (declared.get(name), Clock.now())
     change =
-      planner.calendar_change(@journal.account(name), declared.get(name)?.calendar, Clock.now())
+      planner.calendar_change(@journal.account(name), job?.calendar, now, job?.past_time(now))
     if change is some(event) { @record(name, event) }
     @timelines[name] = Timeline.load(@journal.account(name).eras)
   }
