@@ -167,6 +167,8 @@ pub fn Timeline.load(eras: [Era]) -> Timeline {
   Timeline { periods, past_times: eras.filter_map(era => era.past_time) }
 }
 
+pub fn Timeline.newest_past_time(self) -> Moment? { @past_times.max() }
+
 // Returns the first due time that's later than `after`.
 pub fn Timeline.next(self, after: Moment) -> Moment? {
   claim if result is some(due) { due > after }

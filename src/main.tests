@@ -1464,6 +1464,24 @@ test "a job that's put back during its own run keeps its missed times, and has e
   })
 }
 
+test "a reload starts an added job's past time at once, even one that came after once began" {
+  slow = job("slow", new_year) + previous
+  with_jobs(slow, () => {
+    script("slow", takes: 10m)
+    script("poll")
+    command = each("run", "once")
+    runner = start_command(command)
+    wait(150s)
+    write_file(jobs_file, slow + job("poll", "* * * * *") + previous)
+    runner.signal(:hup)
+    wait(1s)
+    expect starts() == "slow 00:00, poll 09:02"
+    if command == "once" {
+      expect runner.wait_for_exit(10m) == 0 and starts() == "slow 00:00, poll 09:02"
+    }
+  })
+}
+
 test "a wrong first_due exits with 2" {
   with_jobs(job("report") + "first_due = now", () => {
     expect run_command(each("check", "once", "run")) == CommandResult {

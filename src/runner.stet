@@ -243,7 +243,10 @@ fn Runner.start_due_jobs(
 
     name = names[index]
     if @is_paused(name) { continue }
-    while @next_event(name, until) is some(event) {
+
+    // A job that a reload adds during `once` may have a past time that came after that began.
+    horizon = max(until, @timeline(name).newest_past_time() else until)
+    while @next_event(name, horizon) is some(event) {
       if signals.next(0s) is some(signal) { return signal }
 
       // It's refused only if someone has just resolved the run that was to be retried.
