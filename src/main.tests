@@ -1618,7 +1618,9 @@ fn Story.declare(edit self, name: Name, declaration: Declaration?) {
       if declared.is_latest { "latest" } else { "all" },
       if declared.expires { "100m" } else { "forever" },
       if declared.is_safe { "safe" } else { "unsafe" },
-    ) + "retries = {declared.retries}\nretry_delay = {60 * declared.delay - 30}m\n"
+    )
+      + "retries = {declared.retries}\nretry_delay = {60 * declared.delay - 30}m\n"
+      + if declared.wants_previous { previous } else { "" }
   )
   write_file(jobs_file, sections.join(""))
   if @runner is some(runner) {
@@ -1692,6 +1694,7 @@ fn draw_step(edit rng: random.Rng) -> Step {
         is_safe,
         retries: if is_safe { rng.below(4) } else { 0 },
         delay: 1 + rng.below(2),
+        wants_previous: rng.below(2) == 0,
       }
 
       :declare(name, declaration)
@@ -1762,6 +1765,35 @@ test "a retry agrees with the model after downtime, whatever its job declares" {
     :pass_hours(each(1, 2, 3)),
     each(:run_once, :start_runner),
     :pass_hours(1),
+  ])
+}
+
+// Random stories seldom put a job back soon after it was removed.
+test "a job that's put back agrees with the model, whatever it was doing and the clock did" {
+  set_time_limit(120s)
+  first = Declaration {
+    period: 2,
+    is_latest: false,
+    expires: false,
+    is_safe: true,
+    retries: 1,
+    wants_previous: each(false, true),
+  }
+
+  second = Declaration { ..first, period: each(1, 2), is_latest: each(false, true) }
+  play_story([
+    :declare(:sync, first),
+    :set_behavior(each(Behavior.all)),
+    :start_runner,
+    :pass_hours(each(1, 4)),
+    :declare(:sync, none),
+    each(:pass_hours(2), :set_clock_back(1), :set_clock_back(3)),
+    :declare(:sync, Declaration { ..second, wants_previous: true }),
+    :stop_runner(:power_cut),
+    :set_behavior(:completes),
+    :run_once,
+    :pass_hours(4),
+    :run_once,
   ])
 }
 

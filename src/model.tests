@@ -12,6 +12,7 @@ pub data Declaration {
   is_safe: Bool,
   retries: Int = 0,
   delay: Int = 1,
+  wants_previous: Bool = false,
 }
 
 pub type Period = Int where 1 <= it <= 2
@@ -23,6 +24,8 @@ pub data ModelJob {
   declaration: Declaration? = none,
   // The hours at which the calendar changed, each with its new period.
   calendars: List<(Int, Period?)> = [],
+  // The most recent hour at each time that the job was added with `first_due = previous`.
+  past_hours: List<Int> = [],
   // What became of each due time, oldest first, in the words of `history`.
   outcomes: Map<Int, Text> = Map(),
   // The hour that each start was due.
@@ -33,14 +36,19 @@ pub data ModelJob {
   next_attempt: Int = 0,
 }
 
-fn ModelJob.latest(self) -> Int { @outcomes.keys().last() else 0 }
+fn ModelJob.latest(self) -> Int { @outcomes.keys().last() else -1 }
 
 fn ModelJob.is_due(self, hour: Int) -> Bool {
+  if @past_hours.has(hour) { return true }
   (_, some(period)) = @calendars.last_where(((from, _)) => from < hour) else return false
   hour % period == 0
 }
 
 pub fn ModelJob.adopt(edit self, declaration: Declaration?, now: Int) {
+  if @declaration is none and declaration is some(added) and added.wants_previous {
+    @past_hours.push(now - now % added.period)
+  }
+
   if declaration?.period != @declaration?.period {
     from = max(max(now, @latest()), @calendars.last()?.0 else 0)
     @calendars.push((from, declaration?.period))
