@@ -2001,3 +2001,70 @@ test "whatever fails, a due time gets just the retries that it's allowed" {
     expect Exec.start_settings.size <= 3 + interrupted
   })
 }
+
+test "a stop just after a job is added leaves its past time overdue, whatever is declared next" {
+  with_jobs(job("mail") + previous, () => {
+    script("mail")
+    write_file(journal_file, "")
+    resolver = io.lock(journal_file)
+    runner = start_command(each("run", "once"))
+    wait(1s)
+    runner.signal(:term)
+    _ = take resolver
+    expect runner.wait_for_exit(11s) == 143 and starts() == ""
+    expect output_of("status").contains("mail  idle   1        0        2027-03-01T10:00:00Z")
+
+    move_clock(1h)
+    (declared, expected) = each(
+      (job("mail") + previous, "completed completed"),
+      (job("mail", new_year), "completed completed"),
+      (job("mail", missed: "latest"), "combined completed"),
+      ("", "skipped skipped"),
+    )
+
+    write_file(jobs_file, declared)
+    run_once()
+    expect outcomes("mail").join(" ") == expected and listed_history()[0].first == 9
+  })
+}
+
+test "a kill or a power cut at any point of adding a job doesn't lose its past time" {
+  set_time_limit(120s)
+  (operation, is_power_cut) = (each(1..=200), each(false, true))
+  with_jobs(job("sync", repeat: "safe") + previous, () => {
+    script("sync")
+    (_, crash) = sim.pause_at_file_operation(
+      operation,
+      1m,
+      () => run_command("once"),
+      runner => if is_power_cut { power_loss() } else { sim.kill(runner) },
+    )
+
+    if operation == 200 { expect crash is none }  // So no point was left out.
+    was_added = output_of("status").contains("sync")
+    move_clock(1h)
+    run_once()
+    expect listed_history().map(row => (row.first, row.outcome))
+      == if was_added { [(9, "completed"), (10, "completed")] } else { [(10, "completed")] }
+  })
+}
+
+test "whatever fails as jobs are added, each has just one past time, and it's accounted for once" {
+  set_time_limit(300s)
+  cron = "0 7,8 1 3 *"
+  with_jobs(job("bill", cron) + previous + job("sync", cron, repeat: "safe") + previous, () => {
+    Exec.register("/bin/sh", Script { steps: [:sleep(1s)] })
+    _ = simulate(() => run_command("once"))
+
+    // Twice, since a simulation may cut the power again after the first.
+    move_clock(at("23:00") - Clock.now())
+    _ = run_command("once")
+    run_once()
+
+    // A run can fail here because the simulation also breaks child processes.
+    expect listed_history().map(row => (row.job, row.first)) == [("bill", 8), ("sync", 8)]
+    expect outcomes("sync") is ["completed" | "failed"]
+    expect hours_started("bill") == [8]
+      or (hours_started("bill").is_empty() and outcomes("bill") is ["unknown" | "failed"])
+  })
+}

@@ -1,5 +1,6 @@
 #!/usr/bin/env python3
 """Runs the commands on a long downtime, a long journal, a long backlog, many jobs and retries."""
+import shutil
 import subprocess
 import sys
 import time
@@ -66,6 +67,15 @@ def test_many_jobs_retrying():
     assert run("failing") == ""
 
 
+def test_many_jobs_added():
+    names = [f"job{number}" for number in range(300)]
+    settings = dict(command="echo $CATCHUP_JOB $CATCHUP_DUE", first_due="previous")
+    [due] = set_up_daily({name: settings for name in names}, days_missed=1)
+    shutil.rmtree("state")
+    assert sorted(run("once").splitlines()) == sorted(f"{name} {due}" for name in names)
+    assert run("once") == ""
+
+
 for test in [
     test_clock_that_began_in_1970,
     test_year_of_runs_every_minute,
@@ -73,6 +83,7 @@ for test in [
     test_many_jobs,
     test_most_retries,
     test_many_jobs_retrying,
+    test_many_jobs_added,
 ]:
     began = time.monotonic()
     test()
