@@ -325,6 +325,11 @@ pub fn Account.apply(edit self, event: Event) -> Bool {
     identical(@eras, old @eras)
   }
 
+  // A job that's in force gets no past time, and no job gets one that it could no longer deal with.
+  claim if result and event is :scheduled(era) and era.past_time is some(due) {
+    (old @eras).last()?.calendar is none and @through < due
+  }
+
   // An unknown run is listed, and stays listed until it's retried or resolved.
   claim if result and event is :ended(ending) and ending.outcome == :unknown {
     @unknown.has(ending.due)

@@ -148,6 +148,17 @@ pub fn Timeline.load(eras: [Era]) -> Timeline {
     }
   }
 
+  // It has each era's past time, and no others.
+  claim if succeeds {
+    every era in eras { era.past_time is not some(due) or result.past_times.has(due) }
+  }
+
+  claim if succeeds {
+    every due in result.past_times {
+      any era in eras { era.past_time == due }
+    }
+  }
+
   var periods = List<Period>()
   for index, era in eras {
     invariant every period in periods {

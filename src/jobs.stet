@@ -25,7 +25,7 @@ pub data Policy {
   repeat: Repeat,
   retries: Retries = 0,
   retry_delay: Duration = default_retry_delay,
-}
+} where max_late > 0s
 
 // Whether a job that's added waits for its next time, or is also due at its most recent one.
 pub type FirstDue = next | previous
@@ -41,6 +41,8 @@ pub data Job {
 
 // Returns the past time that the job asks for, if it's added now.
 pub fn Job.past_time(self, now: Moment) -> Moment? {
+  claim if succeeds and result is not none { @first_due == :previous }
+
   if @first_due == :previous { @calendar.latest_time(now) } else { none }
 }
 

@@ -10,6 +10,7 @@ import ./checkpoint
 import ./jobs { Job }
 import ./journal
 import ./launcher
+import ./planner
 import ./reports
 import ./resolution
 import ./runner
@@ -43,6 +44,24 @@ claim before journal.Journal.append(_, name, event) {
     last runner.Runner.next_event(_, asked, _) returned some(planned)
       and asked == name
       and identical(planned, event)
+  }
+}
+
+// Only the planner puts a calendar in force, or brings in a past time.
+claim before journal.Journal.append(_, _, event) {
+  if event is :scheduled(_) {
+    last planner.calendar_change returned some(planned) and identical(planned, event)
+  }
+}
+
+// No past time is saved except the one that's just been found for that job, which has to ask for
+// it.
+claim before journal.Journal.append(_, name, event) {
+  if event is :scheduled(era) and era.past_time is not none {
+    last Job.past_time(job, _) returned wanted
+      and job.name == name
+      and job.first_due == :previous
+      and wanted == era.past_time
   }
 }
 

@@ -23,6 +23,13 @@ pub fn calendar_change(
       and (era.from == now or (era.from > now and era.from == job.reached()))
   }
 
+  // A job gets the past time that it wants exactly if it's being added, and hasn't got that far.
+  claim if result is some(:scheduled(era)) {
+    is_added = job.eras.last()?.calendar is none
+    era.past_time
+      == if is_added and wanted is some(due) and due > job.through { wanted } else { none }
+  }
+
   if calendar.is_same(job.eras.last()?.calendar, declared) { return none }
   past_time = if wanted is some(due) and job.may_bring_in(due) { wanted } else { none }
   :scheduled(Era { from: max(now, job.reached()), calendar: declared, past_time })
@@ -144,6 +151,8 @@ pub fn next_event(
 
   var due = first, combined: Span? = none
   while rules.missed == :latest and timeline.next(due) is some(newer) and newer <= until {
+    invariant now - due <= rules.max_late
+
     proof calendar.count_next(timeline, job.through, due, (combined?.count else 0) + 1, newer)
 
     combined = Span { first, last: due, count: (combined?.count else 0) + 1 }

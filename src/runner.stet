@@ -280,6 +280,7 @@ fn Runner.next_event(self, name: Str, until: Moment) -> Event? {
   }
 
   claim last planner.next_event returned planned and identical(planned, result)
+  claim result is not some(:scheduled(_))
 
   now = Clock.now()
   policy = @declared.get(name)?.policy
@@ -334,6 +335,7 @@ fn Runner.after_attempt(self, name: Str, ending: Ending) -> Event {
   }
 
   claim last planner.after_attempt returned planned and identical(planned, result)
+  claim result is not :scheduled(_)
 
   policy = @declared.get(name)?.policy
   planner.after_attempt(@journal.account(name), @timeline(name), policy, ending, Clock.now())
