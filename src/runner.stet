@@ -280,7 +280,7 @@ fn Runner.next_event(self, name: Str, until: Moment) -> Event? {
   }
 
   claim last planner.next_event returned planned and identical(planned, result)
-  claim result is not some(:scheduled(_))
+  claim result is none | some(:skipped(_) | :started(_) | :gave_up(_))
 
   now = Clock.now()
   policy = @declared.get(name)?.policy
@@ -335,7 +335,7 @@ fn Runner.after_attempt(self, name: Str, ending: Ending) -> Event {
   }
 
   claim last planner.after_attempt returned planned and identical(planned, result)
-  claim result is not :scheduled(_)
+  claim result is :retrying(_) or (result is :ended(same) and same == ending)
 
   policy = @declared.get(name)?.policy
   planner.after_attempt(@journal.account(name), @timeline(name), policy, ending, Clock.now())
