@@ -37,6 +37,16 @@ Jobs go in ~/.config/catchup/jobs.conf, or the file that `--jobs` names.
 | `timeout` | How long a run may take before it's stopped, and fails. There's no limit if it's left out |
 | `retries` | How many more attempts a due time gets after failing, from 0 to 1000. The default is 0, and any more needs `repeat = safe` |
 | `retry_delay` | The wait after each failure, by the clock, so downtime counts. The default is `1m` |
+| `first_due` | With `next`, the default, a job that's added waits for its next time. With `previous`, it's also due at its most recent one |
+
+## Adding a job
+A job is added when `once`, `run` or a reload finds it in the jobs file, and it wasn't in force until
+then. With `first_due = previous`, a monthly job that's added on the 3rd catches up on the 1st at once,
+as if the machine had been off. That's a missed time like any other, so `max_late` may skip it. No
+earlier time becomes due, and `check` still shows the next time to come.
+
+Putting a removed job back adds it too, but it doesn't get that past time if it has already started or
+skipped it, or a later one. The key does nothing for a job that's in force, even if its calendar changes.
 
 ## Retries
 A due time that's waiting for another attempt is `retrying`, and stays so through a stop or a crash.
@@ -81,6 +91,8 @@ A file named `checkpoint`, beside the journal, remembers how far it had got at t
 the journal has lost any of that, or has a bad line, every command that reads it exits with 1, starts
 nothing and leaves it unchanged. That includes a journal that was emptied, deleted or swapped for an
 older copy. **The way out is to move the state folder aside, and every job starts afresh from then.**
+That adds each job anew, as renaming one does. So first take `first_due = previous` off any job whose
+most recent time mustn't run again.
 
 Losing only records that came after the latest start counts as a crash. After a kill or a power cut,
 the runner recovers unaided. An older version's folder is protected once this runner has opened it.
@@ -92,7 +104,8 @@ the runner recovers unaided. An older version's folder is protected once this ru
   `resolve` may hold it up, with its timeouts and its stop, until that's resumed or ended.
 - A crash between an attempt's exit and the saving of its failure leaves it unknown, so it's repeated
   without `retry_delay`.
-- Once a time has been left retrying, versions from before retries call the journal damaged.
+- Once a time has been left retrying, versions from before retries call the journal damaged. So do
+  versions from before `first_due`, once a job has been given a past time.
 - Each running command takes three of the runner's open files, so about 35 fit under a hard limit
   (`ulimit -Hn`) of 128, and 330 under 1,024. Other runs wait, as overdue, until those end. If there's
   no room for even one, as under any limit below 115, the runner exits with 1 and uses up no due time.
@@ -110,6 +123,13 @@ the runner recovers unaided. An older version's folder is protected once this ru
   later time while that one is retrying, and lets it be given up only if its last attempt failed.
 - It knows the newest completed time, and whether the job is failing and at which time. Printing those,
   and leaving out removed jobs, are only tested.
+
+**Adding a job.**
+- A past time is saved only for a job that says `first_due = previous`, and an account takes one only
+  while its job isn't in force. There's one at most, in the same line of the journal as the calendar.
+- The planner brings in the time that it's given exactly if the job is being added, and hasn't dealt
+  with that time or a later one. The new calendar's other times all come after the clock's reading.
+- That the runner gives it the calendar's most recent time, and then starts that at once, is only tested.
 
 **Starts.**
 - A command starts only after its intent has been written and synced: under that job's name, for
@@ -131,7 +151,7 @@ the runner recovers unaided. An older version's folder is protected once this ru
 
 **The planner.**
 It looks at the due times up to a moment that the runner gives it. That this is now, or for `once` the
-time that it began, is only tested.
+time that it began (or an added job's past time, if that's later), is only tested.
 - Whenever an idle job has a due time waiting, there's a step for it. Apart from retries, each step
   begins with the first such time, and exactly counts the times that it skips or combines.
 - It proposes nothing early or more than `max_late` late, and skips a declared job's times only if
@@ -148,9 +168,9 @@ time that it began, is only tested.
 - That the runner gives up promptly, and only then or when saving the intent made it too late, is only
   tested.
 
-**Due times.** A timeline passes over none of its calendars' times, invents none, and has each once,
-even where the calendar changed. This supposes that the cron library gives a schedule's first time
-after any moment, which is only tested. So is loading the right zone.
+**Due times.** A timeline passes over none of its calendars' times or saved past times, invents none,
+and has each once, even where the calendar changed. This supposes that the cron library gives a
+schedule's first time after any moment, which is only tested. So is loading the right zone.
 
 **The journal.**
 - All that's ever appended is the line that the writer's accounts have just taken.
@@ -168,7 +188,8 @@ after any moment, which is only tested. So is loading the right zone.
 - Each line that's read is checked against its checksum and its job's account. A writer that finds
   the file replaced checks that it still has all the earlier lines.
 - The lines are checked against the checkpoint's size and checksum.
-- Each of a calendar's times is checked to be later than the last.
+- Each of a calendar's times is checked to be later than the last, and a past time not to be in the
+  future.
 
 ## What's only tested
 Reading the jobs file, the reports, what a command is given, and that the runner wakes on time, starts
@@ -177,7 +198,7 @@ what the planner proposes, reloads, stops and records a crash.
   of the clock. After each step, the commands started, their attempts, `history`, `unknown`, `failing`,
   and the retries and last completed times in `status` have to match a plain model.
 - Simulations add kills, power cuts, failing disks and clock jumps in the middle of `once`, `run`, a
-  reload, a `resolve`, a retry, and a clock that's being set back.
+  reload, a `resolve`, a retry, adding a job, and a clock that's being set back.
 - `unknown`, `history`, `resolve` and a second runner are tried at each point of a runner's start.
 - The journal is given random damage after a finished run, a kill, a power cut or an upgrade, and
   beside a runner. A runner is also killed, and its power cut, at each of its file operations.
