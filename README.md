@@ -113,74 +113,88 @@ the runner recovers unaided. An older version's folder is protected once this ru
   can live on beside the job's next run.
 
 ## What's proved
+The *runner* asks the *planner* what to do next, and saves each step in the journal. Before it starts a
+command, it saves its *intent* to do so. A job's *account* is what its saved steps add up to, and its
+*timeline* is its due times, under every calendar that it has had.
+
+These rules say what may happen, and what the planner proposes. That the runner then does it promptly,
+records each exit, and keeps each job's timeline and settings up to date is only tested. So is what the
+reports print.
+
 **Accounts.** None of this depends on the clock.
-- A job's account never takes a due time twice, except to repeat a run that was marked safe both
-  times. A run that has completed or failed is never due again and gets no second result.
-- It takes no start until the run before has an ending, and no calendar that reaches back over the
-  times it has dealt with. Recording an ending only once the command is gone is only tested.
-- Its unknown list has exactly the runs that ended as unknown, and weren't then retried or resolved.
-- It counts exactly the latest due time's starts, and the failures that left it retrying. It takes no
-  later time while that one is retrying, and lets it be given up only if its last attempt failed.
-- It knows the newest completed time, and whether the job is failing and at which time. Printing those,
-  and leaving out removed jobs, are only tested.
+- No due time is started, combined or skipped twice, except to repeat a run that was marked safe both
+  times. A time that has ended as completed or failed is never due again, and gets no second result.
+- No run starts until the job's last run has a recorded ending. That its command is gone by then is
+  only tested.
+- A new calendar never applies from before a time that the job has dealt with.
+- The unknown list has exactly the runs that ended as unknown, and weren't then retried or resolved.
+- The latest due time's attempts and failures are counted exactly. While it's retrying, no later time
+  is dealt with, and it can be given up only if its last attempt failed.
+- The account has the newest completed time, and whether the job is failing and at which time.
 
 **Adding a job.**
-- A past time is saved only for a job that says `first_due = previous`, and an account takes one only
-  while its job isn't in force. There's one at most, in the same line of the journal as the calendar.
-- The planner brings in the time that it's given exactly if the job is being added, and hasn't dealt
-  with that time or a later one. The new calendar's other times all come after the clock's reading.
-- That the runner gives it the calendar's most recent time, and then starts that at once, is only tested.
+- Only a job that says `first_due = previous`, and isn't in force, gets a past time. It gets one at
+  most, which is saved in the same line of the journal as its calendar.
+- The runner gives the planner that past time, and the moment when the job is added. The planner brings
+  the time in unless the job has dealt with it or a later one. Its calendar's other times all come
+  after that moment.
+- That those are the calendar's most recent time and the present moment is only tested. So it's not
+  fully proved that adding a job makes no earlier time due.
 
 **Starts.**
-- A command starts only after its intent has been written and synced: under that job's name, for
-  that due time, and marked safe only if the job is. One intent never gets two starts.
-- No start or skip is saved unless the planner has just proposed it, from that job's own account,
-  timeline and settings, and a new reading of the clock. That the runner keeps the timeline and the
-  settings up to date is only tested.
-- No run is taken on unless the runner has looked for a signal since planning it, and found none.
+- A command starts only after its intent is on the disk: under that job's name, for that due time, and
+  marked safe only if the job is. One intent never gets two starts.
+- No intent is saved unless the planner has just proposed it, from that job's own account, timeline and
+  settings, and a new reading of the clock.
+- The same goes for skips, with one exception. The runner itself skips a run that gets too late while
+  its intent is being saved. That it does so only then is only tested.
+- Between planning a run and saving its intent, the runner looks for a signal, and goes on only if
+  there's none.
 - No command starts more than `max_late` late, by a clock reading taken after its intent was saved
   and logged. A suspend in the instant after that reading can still delay it.
 
 **Outcomes.**
-- A run ends as completed or failed only from an exit status, so never because of a crash. It's
-  completed exactly if that's 0 and the runner isn't stopping.
-- An exit that's seen while the runner is stopping is unknown, and a start that may have gone ahead
-  is never called failed. That the status is that job's own is only tested.
-- The runner is stopping exactly if it has read a SIGTERM or a SIGINT. Otherwise, it believes an exit
-  status only if it has found no signal unread since its wait for that exit.
+- The runner ends an attempt as completed or failed only from the system's report of how it ended, so
+  never because of a crash. That the report is that job's own is only tested.
+- That report means completed exactly if it's exit code 0, and the runner isn't stopping. A command that
+  exits with 0 is still reported as timed out if what it left in the background outlasts `timeout`.
+- An exit that's seen while the runner is stopping is unknown, unless it had timed out. A start that may
+  have gone ahead is never called failed.
+- The runner counts as stopping exactly if it has read a SIGTERM or a SIGINT. After an exit, it reads
+  every waiting signal before it believes the exit code.
 
 **The planner.**
 It looks at the due times up to a moment that the runner gives it. That this is now, or for `once` the
 time that it began (or an added job's past time, if that's later), is only tested.
 - Whenever an idle job has a due time waiting, there's a step for it. Apart from retries, each step
   begins with the first such time, and exactly counts the times that it skips or combines.
-- It proposes nothing early or more than `max_late` late, and skips a declared job's times only if
-  they're later than that, as of its clock reading.
-- `all` combines nothing, and `latest` runs only the newest time. A job's latest run is retried if
-  it's unknown, safe and still useful, unless `latest` has a newer time to run.
+- It proposes nothing early or more than `max_late` late. Unless a job has been removed, it skips only
+  times that are later than that.
+- `all` combines nothing, and `latest` runs only the newest time. A job's latest run is repeated if
+  it's unknown, safe and within `max_late`, unless `latest` has a newer time to run.
 
 **Retries.**
-- A time is left retrying only by the planner, after a safe run's failure, from that job's own account
-  and settings. Its next attempt is fixed for `retry_delay` after a new reading of the clock, or for
-  its due time if that's later.
-- The planner never starts that attempt before then, or after more failures than the job's present
-  `retries`. It gives up exactly for the four reasons above, and otherwise starts it once its time has come.
-- That the runner gives up promptly, and only then or when saving the intent made it too late, is only
-  tested.
+- A time is left retrying only after a safe run's failure, and by that job's own settings. Its next
+  attempt is fixed for `retry_delay` after the failure is seen, or for its due time if that's later.
+- The planner never starts that attempt early, or after more failures than the job's present `retries`.
+  Once started and interrupted, though, it's repeated like any unknown run, whatever `retries` now says.
+- The planner gives up exactly for the four reasons under "Retries" above, and otherwise starts the
+  attempt once its time has come. The runner also gives up if saving the intent made it too late. That
+  it gives up at no other time is only tested.
 
 **Due times.** A timeline passes over none of its calendars' times or saved past times, invents none,
 and has each once, even where the calendar changed. This supposes that the cron library gives a
 schedule's first time after any moment, which is only tested. So is loading the right zone.
 
 **The journal.**
-- All that's ever appended is the line that the writer's accounts have just taken.
-- The accounts are decided by the lines alone, and a reader that succeeds has taken every line but a
-  torn last one. So if the file holds what a writer had, a restart gets that writer's accounts. What
-  a crash leaves in the file, and catching up with another writer, are only tested.
+- A line is appended only if the job's account has just accepted it.
+- A restart gets the same accounts as the last writer had, if the file holds that writer's lines and
+  at most a torn one after them. What a crash leaves in the file, and catching up with another writer,
+  are only tested.
 - An intent counts as saved only once the journal has been synced, and a checkpoint that reaches to
   its end has then been saved. That a journal which lacks it is refused is only tested.
-- Reading the journal for a report changes no file, and locks none except in its look for a runner.
-  That this look holds no runner up, and that the report shows a state that held, are only tested.
+- Reading the journal for a report changes no file, and takes no lock except to see whether a runner is
+  going. That this holds no runner up, and that the report shows a state that held, are only tested.
 
 ## What's checked at run time
 - Before each line is written, it's read back, and has to give the same job and event. For a
