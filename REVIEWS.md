@@ -56,3 +56,57 @@ These follow README.md or NOTES.md, but could hurt a user.
 - Commands that signal their group or parent, stop themselves, call `catchup` or are too long to start.
 - 5,000 jobs took 20 s, and 60 million missed times 4 s. Counting missed times slows with each change of
   a job's calendar: after 200 changes, `status` took 29 s over 865,000.
+
+## 2027-01-07, second review, at 3125e62
+The code is as it was for the first review, so its findings stand. All of this was seen in the built
+program. The folder was given by `--state st`.
+
+### Bugs
+**1. After the state folder is moved to another disk under a live runner, a job can run beside itself,
+and get the wrong outcome.** The first review lists a replaced folder as tried. Here it's an exact
+copy, and a report or a second runner comes afterward.
+- Input: a job with `command = sleep 4; test $CATCHUP_ATTEMPT = 2`, `calendar = @yearly`,
+  `missed = all`, `max_late = forever`, `repeat = safe` and `first_due = previous`. Start `run`. A second
+  later, do `cp -a st new; rm -r st; ln -s new st`, as a move to another disk does. Then run `status`
+  and `once`.
+- Right answer: the first runner either stops, or goes on being seen and keeping others out. NOTES.md
+  says "A job never runs beside another run of itself" and "Only one runner uses a state folder at a
+  time". No record was lost, so README.md's limit on restoring a folder doesn't cover it.
+- What happened: `status` said "No runner is active", and counted the run that was going as unknown.
+  `once` logged "the runner died", and started attempt 2 beside attempt 1. Attempt 2 exited with 0, but
+  `history` has "failed, exit code 1, attempt 2", which was attempt 1's exit, and `failing` lists the
+  job. `once` exited with 1, and the first runner carried on.
+- The move needn't come during a run. A runner that was idle then said nothing, and started later runs
+  from the copy, with the same overlap. For an unsafe job, `unknown` listed a run that was still going,
+  and `resolve … failed` was accepted. That run then completed, the runner exited with 1, and it stays
+  failed.
+
+### For the owner to decide
+These follow README.md or NOTES.md, but could hurt a user.
+- **Closing the terminal uses up due times.** The runner takes the hangup as a reload, and goes on
+  starting commands whose output is dead. With 30 missed days of an unsafe job that prints before its
+  work (`echo starting && …`), 3 completed and 27 failed for good, and `once` exited with 0. `run` lives
+  on in the same way. Under `once | head -1`, 29 of 30 were killed by SIGPIPE.
+- **A job that's added while the clock is far behind gets decades of runs.** A machine with no clock
+  battery may boot like that. A daily job with README.md's `diary` settings was added with the clock
+  shifted to 1970. Once that was put right, it ran 11,574 times, for days from 1995, with no warning.
+- **A stalled log suspends timeouts.** After Ctrl-S in the runner's terminal, a silent command with
+  `timeout = 3s` ran for 8 s, and completed. README.md's limits name only a suspended `resolve`.
+- **A safe job that stops the runner is repeated at every start,** as one that reboots the machine would
+  be. With `retries = 0` and `max_late = forever`, six starts made six attempts. `failing` was empty.
+- **`failing` and `unknown` print nothing, and exit with 0, for a state folder that doesn't exist.** So
+  a monitor with a mistyped `--state`, or another user's home, always sees good health. Nor does either
+  list a job whose only time was skipped as too late.
+
+### Tried, with nothing found
+- 2,500 random calendars with lists, steps, `L`, `#` and `?`, saved in the journal and read back. Their
+  overdue counts and next times matched a separate model. A next time in each of 598 zones was right.
+- A command's variables, limits, umask and signals, against a plain shell's. It loses only `STET_`
+  variables. Runners that inherit SIGCHLD ignored, blocked signals or closed standard streams.
+- The 10 s between SIGTERM and SIGKILL, at a stop and a timeout, for pipelines and new sessions.
+  Timeouts among 1,000 starts, and 1,239 reloads during a backlog of 2,000 times.
+- Ctrl-C, SIGQUIT, commands that want the terminal, and signals sent to `stet-exec` with the runner.
+- Default paths through links, empty XDG variables, odd units of time, a 3,000-letter name, and deleting
+  the program's file or its working folder under a runner.
+- Two years of a job that runs each minute (250 MB): `once` and `status` took 0.5 s, and `history` 1.2 s
+  and 360 MB. A backlog of 3,000 times took 6 s, or 13 s beside 1,000 idle jobs.
