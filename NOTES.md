@@ -1,10 +1,5 @@
 # Notes
 
-## Open questions
-- Should a job that's put back with `first_due = previous` and a different calendar run a time that's
-  older than one it has already dealt with? Say that a daily job ran on the 2nd, and comes back as a
-  monthly one on the 3rd. For now the 1st isn't due, since a job's times are dealt with in order.
-
 ## Rules that must always hold
 1. Every due time gets one final outcome: completed, failed, combined, skipped or unknown. Once it
    has completed or failed, it's never started again.
