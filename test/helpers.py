@@ -1,6 +1,7 @@
 """Shared by the scripts here, which run the built program, $PROGRAM, in an empty folder."""
 import json
 import os
+import pathlib
 import shutil
 import subprocess
 import time
@@ -50,3 +51,11 @@ def history(job):
     """Returns each row's outcome and number of due times."""
     rows = [line.split() for line in run("history", job).splitlines()[1:]]
     return [(row[1], int(row[2])) for row in rows]
+
+
+def wait_for_line(name):
+    path, deadline = pathlib.Path(name), time.monotonic() + 30
+    while not (path.exists() and path.read_text().endswith("\n")):
+        assert time.monotonic() < deadline, f"{name} wasn't written"
+        time.sleep(0.02)
+    return path.read_text().strip()

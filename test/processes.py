@@ -8,15 +8,7 @@ import sys
 import time
 
 sys.dont_write_bytecode = True
-from helpers import COMMAND, history, record, run, set_up_daily, stamp
-
-
-def wait_for_line(name):
-    path, deadline = pathlib.Path(name), time.monotonic() + 30
-    while not (path.exists() and path.read_text().endswith("\n")):
-        assert time.monotonic() < deadline, f"{name} wasn't written"
-        time.sleep(0.02)
-    return path.read_text().strip()
+from helpers import COMMAND, history, record, run, set_up_daily, stamp, wait_for_line
 
 
 def stop_runner_with(signal_number, once_written):
