@@ -2068,3 +2068,56 @@ test "whatever fails as jobs are added, each has just one past time, and it's ac
       or (hours_started("bill").is_empty() and outcomes("bill") is ["unknown" | "failed"])
   })
 }
+
+// A scene's own terminals can't be closed, so these tests share one fake. test/terminal.py has
+// real ones.
+test "whatever a command does once the terminal has closed, its run is unknown and the rest wait"
+    with Terminal = unix.FakeTerminal.new() {
+  (declared, behavior) = each(
+    (job("bill"), Script { steps: [:sleep(2s)], code: 0 }),
+    (job("bill"), Script { steps: [:sleep(2s)], code: 1 }),
+    (job("bill"), Script { steps: [:sleep(1h)] }),
+    (job("bill") + "timeout = 2s", Script { steps: [:sleep(1h)] }),
+    (retried_job("bill", 1, "1ms"), Script { steps: [:sleep(2s)], code: 1 }),
+  )
+
+  with_jobs(declared, () => {
+    Exec.register("/bin/sh", behavior)
+    go_down_for(150m)
+    runner = start_command(each("run", "once"))
+    wait(each(100ms, 1_900ms))
+    Terminal.attached = false
+
+    // A hangup isn't a request to reload.
+    write_file(jobs_file, "")
+    if each(false, true) { runner.signal(:hup) }
+    expect runner.wait_for_exit(5s) == 1 and starts() == "bill 10:00"
+    expect details("bill") == ["unknown: stopped with the runner"]
+    expect output_of("status").contains("bill  idle   1        1 ")
+  })
+}
+
+test "a terminal that closes at any point of a runner's work lets nothing more start or fail"
+    with Terminal = unix.FakeTerminal.new() {
+  set_time_limit(120s)
+  operation = each(1..=300)
+  with_jobs(job("bill") + job("mail"), () => {
+    Exec.register("/bin/sh", Script { steps: [:sleep(100ms)] })
+    go_down_for(90m)
+    (result, started) = sim.pause_at_file_operation(
+      operation,
+      1m,
+      () => run_command("once"),
+      _ => {
+        Terminal.attached = false
+        starts()
+      },
+    )
+
+    if operation == 300 { expect started is none }  // So no point was left out.
+    expect started is none or started == starts()
+    rows = listed_history()
+    expect rows.all(row => row.outcome is "completed" | "unknown")
+    expect result.exit_code == 1 or rows.count(row => row.outcome == "completed") == 2
+  })
+}
