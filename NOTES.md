@@ -15,6 +15,7 @@
 9. No restart, crash or reload gets a failed attempt retried early, or more often than `retries` allows.
 10. Adding a job brings in one past time at most, and none without `first_due = previous`.
 11. A stop or a crash just after a job is added doesn't lose that time.
+12. A closed terminal never makes a due time fail.
 
 ## Other rules
 - A job is known by its name. It's added when a runner sees it and it wasn't in force, so taking it
@@ -55,6 +56,9 @@
 - Stopping the runner sends its commands SIGTERM, and SIGKILL 10 s later. Their runs are unknown,
   even if they then exit with 0, and no new run is taken on. But if something signals a command first,
   and the runner sees it exit before its own signal comes, that exit status counts.
+- Once its terminal has closed, a runner takes every run whose end it hasn't seen as unknown, even one
+  that has timed out, or whose intent was saved but which never started. It doesn't reload.
+- A runner whose terminal closed before it began exits with 1, and changes nothing.
 - An unknown run is retried only if its job was safe when it started and still is, and it's within
   `max_late`. With `missed = latest`, a newer due time is run in its place, and it stays listed.
 - Whatever a command leaves running in the background is stopped when the command exits. The time

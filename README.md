@@ -77,6 +77,10 @@ with `Restart=on-failure` and `KillMode=mixed`. That mode sends SIGTERM to the r
 advised because a command that's signaled, and seen to exit, before the runner's own signal keeps its
 exit status. So a run that a shutdown cut short could count as completed or failed, and not unknown.
 
+If a runner's standard output or error is a terminal that closes, it stops within 5 s as at SIGTERM, but
+exits with 1. Its unfinished runs are unknown, and later times wait for the next runner. With both
+streams sent elsewhere, it carries on.
+
 When you've found out how an unknown run ended, or have done its work by hand, settle it as
 `completed` or `failed`:
 
@@ -102,6 +106,8 @@ the runner recovers unaided. An older version's folder is protected once this ru
   journal's records. The lost runs may then be started again, even if they're unsafe.
 - A suspended `status`, `history`, `unknown` or `failing` doesn't delay a runner that's going. A suspended
   `resolve` may hold it up, with its timeouts and its stop, until that's resumed or ended.
+- Commands print where the runner does. If that's a pipe that has closed, as after `| head`, or a file on
+  a full disk, the runner carries on, and commands that print may fail.
 - A crash between an attempt's exit and the saving of its failure leaves it unknown, so it's repeated
   without `retry_delay`.
 - Once a time has been left retrying, versions from before retries call the journal damaged. So do
@@ -150,6 +156,7 @@ reports print.
   its intent is being saved. That it does so only then is only tested.
 - Between planning a run and saving its intent, the runner looks for a signal, and goes on only if
   there's none.
+- No command starts unless the runner found its terminal still open after saving the intent.
 - No command starts more than `max_late` late, by a clock reading taken after its intent was saved
   and logged. A suspend in the instant after that reading can still delay it.
 
@@ -162,6 +169,8 @@ reports print.
   have gone ahead is never called failed.
 - The runner counts as stopping exactly if it has read a SIGTERM or a SIGINT. After an exit, it reads
   every waiting signal before it believes the exit code.
+- Unless it's stopping, it believes no exit until it has then found its terminal still open. That it
+  knows which streams are terminals, and can tell when one has closed, is only tested.
 
 **The planner.**
 It looks at the due times up to a moment that the runner gives it. That this is now, or for `once` the
@@ -217,6 +226,8 @@ what the planner proposes, reloads, stops and records a crash.
 - The journal is given random damage after a finished run, a kill, a power cut or an upgrade, and
   beside a runner. A runner is also killed, and its power cut, at each of its file operations.
 - Each report is suspended at each of its file operations, while a runner carries on.
+- A terminal is closed at each of a runner's file operations, and real ones at random moments, with
+  and without a SIGHUP.
 - The calendars are compared with a model of a wall clock, at seven changes of the clocks.
 - The scripts in test/ use real processes and signals. They show that a killed runner's commands, and
   whatever a run leaves in the background, are gone before the next run starts.

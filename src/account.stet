@@ -26,6 +26,10 @@ pub fn Ending.of_crash(due: Moment) -> Ending {
   Ending { due, outcome: :unknown, detail: "the runner died" }
 }
 
+pub fn Ending.of_stop(due: Moment) -> Ending {
+  Ending { due, outcome: :unknown, detail: "stopped with the runner" }
+}
+
 // A failed attempt that isn't meant to be the last. It's one event, so that no crash can come
 // between the failure and the fixing of the next attempt.
 pub data Retry { due: Moment, detail: Text, next_attempt: Moment } where due <= next_attempt

@@ -83,7 +83,7 @@ pub fn ending(due: Moment, status: exec.ExitStatus, is_stopping: Bool) -> Ending
   claim result.due == due and result.outcome != :skipped
 
   (outcome, detail): (Outcome, Text) = match status {
-    :exited(_) | :killed(_) if is_stopping => (:unknown, "stopped with the runner")
+    :exited(_) | :killed(_) if is_stopping => return Ending.of_stop(due)
     :exited(0) => (:completed, "")
     :exited(code) => (:failed, "exit code {code}")
     :killed(signal) => (:failed, "killed by signal {signal}")
@@ -92,7 +92,7 @@ pub fn ending(due: Moment, status: exec.ExitStatus, is_stopping: Bool) -> Ending
     :not_runnable => (:failed, "couldn't start: /bin/sh isn't a program")
     :failed(cause) if cause is :busy | :canceled | :other => (:unknown, "may have started: {cause}")
     :failed(cause) => (:failed, "couldn't start: {cause}")
-    :canceled => (:unknown, "stopped with the runner")
+    :canceled => return Ending.of_stop(due)
     :too_large => panic("a job's output isn't collected")
   }
 

@@ -14,6 +14,7 @@ import ./planner
 import ./reports
 import ./resolution
 import ./runner
+import ./terminals { Terminals }
 
 // No command starts unless the journal has just saved the intent to run it: under that job's name,
 // for that due time, and marked as safe to repeat only if the job is.
@@ -101,6 +102,19 @@ claim before launcher.ending(_, _, is_stopping) {
   if not is_stopping {
     after runner.Runner.wait(_, _, _) returned _ { sockets.SignalQueue.next returned none }
   }
+}
+
+// Nor is it believed unless the terminal was still open after the exit, since a command that can't
+// print may fail for that reason alone.
+claim before launcher.ending(_, _, is_stopping) {
+  if not is_stopping {
+    after runner.Runner.wait(_, _, _) returned _ { Terminals.are_open returned true }
+  }
+}
+
+// Nothing starts unless the terminal was still open once its intent had been saved.
+claim before launcher.start(_, _, _, _) {
+  after journal.Journal.append(_, _, _) returned _ { Terminals.are_open returned true }
 }
 
 claim never uses exec.start except [launcher.start]

@@ -16,9 +16,13 @@ import ./jobs { Job }
 import ./journal { Journal }
 import ./launcher
 import ./planner
+import ./terminals { Terminals }
 
 // A sleep doesn't notice a suspend or a change of the clock, so every job is looked at this often.
 const clock_check_interval = 5s
+
+// A runner that's waiting looks this often for a reason to stop that comes with no signal.
+const watch_interval = 1s
 
 // Without this, a safe job that the system keeps failing to start would fill the journal.
 const pause_after_unknown = 10s
@@ -26,6 +30,7 @@ const pause_after_unknown = 10s
 type Runner {
   lock: net.Conn,  // a copy of the lock on the state folder
   journal: Journal,
+  terminals: Terminals,
   declared: Map<Text, Job> = Map(),
   // This covers removed jobs too, since their last due times have to be accounted for.
   timelines: Map<Text, Timeline> = Map(),
@@ -44,13 +49,16 @@ pub type Mode = once | keep_running
 
 // Returns the signal that stopped it, if one did.
 pub fn run(folder: Path, jobs_file: Path, mode: Mode) -> unix.SignalKind? {
+  printed_to = Terminals.find()
+  printed_to.check_open()
   declared = jobs.read(jobs_file)
   sockets.receive_signals([:term, :int, :hup], signals => {
     (lock, opened) = take_over(folder)
-    var runner = Runner.new(folder, lock, opened)
+    var runner = Runner.new(folder, lock, opened, printed_to)
     runner.adopt(declared)
     runner.serve(jobs_file, mode, signals) catch e {
       runner.commands.stop_all()
+      if e is terminals.Closed(_) { record_unfinished_runs(edit runner.journal, Ending.of_stop) }
       fail e
     }
   })
@@ -73,6 +81,7 @@ fn Runner.serve(
     }
 
     signal = most_urgent(signal, signals)
+    @terminals.check_open()
     if signal is some(:term | :int) {
       @stop_commands()
       return signal
@@ -83,14 +92,20 @@ fn Runner.serve(
   }
 }
 
-// Waits for a command to exit, for the alarm or for a signal, and returns the signal if one came.
+// Waits for a command to exit, for the alarm, for a signal or for the terminal to close. Returns
+// the signal if one came.
 fn Runner.wait(edit self, alarm: Moment?, signals: sockets.SignalQueue) -> unix.SignalKind? {
-  (_, _, signal) = tasks.race(
+  (_, _, _, signal) = tasks.race(
     () => @commands.wait(),
     () => sleep_until(alarm),
+    () => watch(@terminals),
     () => signals.next(clock_check_interval),
   )
   signal
+}
+
+fn watch(printed_to: Terminals) {
+  while printed_to.are_open() and tasks.sleep(watch_interval) is :woke {}
 }
 
 // A wait can end for an exit or a SIGHUP while an earlier request to stop is still unread. So this
@@ -159,7 +174,12 @@ fn Runner.stop_commands(edit self) {
   }
 }
 
-fn Runner.new(folder: Path, lock: io.Lock, take opened: Journal) -> Runner {
+fn Runner.new(
+  folder: Path,
+  lock: io.Lock,
+  take opened: Journal,
+  take printed_to: Terminals,
+) -> Runner {
   shared_lock = match Exec.from_file(lock.file, 0) {
     :ok(conn) => conn
     :failed(cause) => fail io.error(folder, cause)
@@ -168,6 +188,7 @@ fn Runner.new(folder: Path, lock: io.Lock, take opened: Journal) -> Runner {
   Runner {
     lock: shared_lock,
     journal: opened,
+    terminals: printed_to,
     commands: Children<Text>.new(0),
     own_files: launcher.count_open_files(),
   }
@@ -178,23 +199,23 @@ fn Runner.new(folder: Path, lock: io.Lock, take opened: Journal) -> Runner {
 fn take_over(folder: Path) -> (io.Lock, Journal) {
   no_runner = journal.wait_for_no_runner(folder)
   var opened = Journal.open(folder)
-  record_crashed_runs(edit opened)
+  record_unfinished_runs(edit opened, Ending.of_crash)
   _ = take no_runner
 
   lock = journal.lock_for_runner(folder)
   opened.refresh()
-  record_crashed_runs(edit opened)
+  record_unfinished_runs(edit opened, Ending.of_crash)
   (lock, opened)
 }
 
-// Other runners have to be locked out, so that an intent with no result belongs to one that died.
-fn record_crashed_runs(edit opened: Journal) {
+// Other runners have to be locked out, so that an intent with no result has no command behind it.
+fn record_unfinished_runs(edit opened: Journal, ending_of: fn(Moment) -> Ending) {
   for name in opened.accounts().keys() {
     job = opened.account(name)
-    crash: Event = :ended(Ending.of_crash(job.through))
+    event: Event = :ended(ending_of(job.through))
 
     // It's refused if someone else has just recorded it.
-    if job.is_running() and opened.append(name, crash) { log(name, describe(crash)) }
+    if job.is_running() and opened.append(name, event) { log(name, describe(event)) }
   }
 }
 
@@ -248,6 +269,7 @@ fn Runner.start_due_jobs(
     horizon = max(until, @timeline(name).newest_past_time() else until)
     while @next_event(name, horizon) is some(event) {
       if signals.next(0s) is some(signal) { return signal }
+      @terminals.check_open()
 
       // It's refused only if someone has just resolved the run that was to be retried.
       if not @journal.append(name, event) { continue }
@@ -291,6 +313,7 @@ fn Runner.launch(edit self, name: Str, due: Moment) {
   job = @declared.get(name) else panic("a removed job is never started")
 
   // Saving and logging the intent may have taken any time.
+  @terminals.check_open()
   if Clock.now() - due > job.policy.max_late {
     @record(name, too_late_to_start(@journal.account(name)))
     return
