@@ -90,6 +90,22 @@ def test_shutdown_that_signals_every_process():
         assert history(name) == [("unknown", 1)], history(name)
 
 
+def test_sighup_under_nohup():
+    set_up_daily({"a": dict(command="echo > a")}, days_missed=1)
+    runner = subprocess.Popen(["nohup"] + COMMAND + ["run"], stdout=subprocess.DEVNULL)
+    try:
+        wait_for_line("a")
+        jobs = pathlib.Path("jobs.conf")
+        renamed = jobs.read_text().replace("[a]", "[b]").replace("echo > a", "echo > b")
+        jobs.write_text(renamed + "first_due = previous\n")
+        runner.send_signal(signal.SIGHUP)
+        wait_for_line("b")
+        assert "a    removed" in run("status")
+    finally:
+        runner.kill()
+        runner.wait()
+
+
 def test_retries_in_real_time():
     command = ("echo $CATCHUP_ATTEMPT $(date +%s.%N) >> starts; "
                "test $CATCHUP_ATTEMPT = 3 && echo > fetched")
@@ -158,6 +174,7 @@ test_killed_runner()
 test_leftovers_end_before_the_next_run()
 test_sigterm()
 test_shutdown_that_signals_every_process()
+test_sighup_under_nohup()
 test_retries_in_real_time()
 test_runner_sleeps_while_times_wait_behind_a_retry()
 test_suspended_report()
