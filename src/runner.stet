@@ -52,6 +52,9 @@ pub fn run(folder: Path, jobs_file: Path, mode: Mode) -> unix.SignalKind? {
   printed_to = Terminals.find()
   printed_to.check_open()
   declared = jobs.read(jobs_file)
+
+  // This returns at once. Without it, a SIGHUP that nohup left ignored never reaches the queue.
+  _ = Reload.wait(-1)
   sockets.receive_signals([:term, :int, :hup], signals => {
     (lock, opened) = take_over(folder)
     var runner = Runner.new(folder, lock, opened, printed_to)
