@@ -9,13 +9,15 @@
 4. No command starts until its intent is on the disk, so no crash can hide that it may have run.
 5. Nothing runs early, or later than its job says is useful, and nothing still useful is skipped.
 6. A job never runs beside another run of itself, even one left by a runner that was killed. This
-   needn't survive a SIGKILL of the process that watches a command.
+   needn't survive a SIGKILL of the process that watches a command, or a move of the state folder
+   under a runner that has yet to exit.
 7. Looking at a report never holds up a runner that's going, and a report shows a state that held.
 8. No run fails or becomes unknown because other jobs used up the runner's open files.
 9. No restart, crash or reload gets a failed attempt retried early, or more often than `retries` allows.
 10. Adding a job brings in one past time at most, and none without `first_due = previous`.
 11. A stop or a crash just after a job is added doesn't lose that time.
 12. A closed terminal never makes a due time fail.
+13. A runner never saves a result in a state folder that it doesn't hold.
 
 ## Other rules
 - A job is known by its name. It's added when a runner sees it and it wasn't in force, so taking it
@@ -71,6 +73,9 @@
 - Only one runner uses a state folder at a time. If it can't write the journal or the checkpoint, or
   finds that the journal has lost or changed a line, it stops its commands and exits with 1. A run
   whose intent was saved but whose checkpoint wasn't is unknown, though it never started.
+- If nothing is at the state folder's path, a runner gives a link 2 s to appear there before it stops.
+  It saves and starts nothing meanwhile. `resolve` refuses a folder that's moved under it in the same way.
+- The state folder may be a link, but the journal and the checkpoint in it may not.
 - When no runner is going, a report holds the folder's lock for an instant, to find that out. If it's
   suspended just then, a new runner exits with 1, as it would beside another.
 - The end of the journal is dropped if it's past the checkpoint, and looks like one line that a crash

@@ -90,6 +90,12 @@ The journal is in ~/.local/state/catchup, or the folder that `--state` names. Bo
 the XDG variables. The exit code is 2 for a wrong command line or jobs file, and 1 for any other
 error. A job's own failure shows in the log and the history, and not in the exit code.
 
+## Moving the state folder
+**Stop the runner before you move its folder.** Otherwise a second runner can overlap it until it has
+exited. Once its path no longer leads to the folder that it took, a runner saves and starts nothing
+more. Within 5 s it stops its commands, and then exits with 1. Its unfinished runs are unknown in the
+copy. A folder that's renamed is still the same one, if a link is left at its path within 2 s.
+
 ## If the journal is damaged
 A file named `checkpoint`, beside the journal, remembers how far it had got at the latest start. If
 the journal has lost any of that, or has a bad line, every command that reads it exits with 1, starts
@@ -156,7 +162,8 @@ reports print.
   its intent is being saved. That it does so only then is only tested.
 - Between planning a run and saving its intent, the runner looks for a signal, and goes on only if
   there's none.
-- No command starts unless the runner found its terminal still open after saving the intent.
+- No command starts unless, after saving the intent, the runner found its terminal still open and its
+  state folder still at its path.
 - No command starts more than `max_late` late, by a clock reading taken after its intent was saved
   and logged. A suspend in the instant after that reading can still delay it.
 
@@ -197,6 +204,9 @@ schedule's first time after any moment, which is only tested. So is loading the 
 
 **The journal.**
 - A line is appended only if the job's account has just accepted it.
+- A runner opens its journal in the very folder that it locks, and a line is appended only through that
+  open folder, after finding it still at its path. That the runner keeps its lock, tells folders apart
+  and stops in time is only tested.
 - A restart gets the same accounts as the last writer had, if the file holds that writer's lines and
   at most a torn one after them. What a crash leaves in the file, and catching up with another writer,
   are only tested.
@@ -228,6 +238,7 @@ what the planner proposes, reloads, stops and records a crash.
 - Each report is suspended at each of its file operations, while a runner carries on.
 - A terminal is closed at each of a runner's file operations, and real ones at random moments, with
   and without a SIGHUP.
+- The state folder is copied, swapped, renamed and removed at each of a runner's file operations.
 - The calendars are compared with a model of a wall clock, at seven changes of the clocks.
 - The scripts in test/ use real processes and signals. They show that a killed runner's commands, and
   whatever a run leaves in the background, are gone before the next run starts.

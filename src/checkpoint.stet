@@ -17,16 +17,16 @@ pub Damaged is Shown {
 pub const way_out: LogLine = "move the state folder aside, and every job starts afresh from then"
 
 // Returns none before the first intent, and in a folder that only older versions have used.
-pub fn read(folder: Path) -> Checkpoint? {
+pub fn read(folder: io.Folder) -> Checkpoint? {
   // `io.read` and `read_all` have time limits, which a suspended report could run into.
-  file = io.open("{folder}/checkpoint") catch io.Error { reason: :missing, .. } { return none }
+  file = folder.open("checkpoint") catch io.Error { reason: :missing, .. } { return none }
   saved = file.read_exact(0, file.size()) else fail Damaged {}
   json.decode_saved<Checkpoint>(saved) catch _ { fail Damaged {} }
 }
 
 // A crash leaves the old checkpoint or the new one, and a reader never sees part of either.
-pub fn save(folder: Path, reached: Checkpoint) {
-  claim if succeeds { io.save(durable: true) returned _ }
+pub fn save(folder: io.Folder, reached: Checkpoint) {
+  claim if succeeds { io.Folder.save(durable: true) returned _ }
 
-  io.save("{folder}/checkpoint", json.encode(reached))
+  folder.save("checkpoint", json.encode(reached))
 }

@@ -9,6 +9,7 @@ import system
 import ./account { Account, Ending, Event }
 import ./calendar
 import ./checkpoint { Checkpoint, way_out }
+import ./place { Place }
 
 pub data Record { at: Moment, job: Text, event: Event }
 
@@ -264,15 +265,14 @@ const lock_wait = 2s
 
 // A runner holds this lock for as long as it lives. It's on the folder, because someone might
 // delete a lock file that looked stale.
-pub fn lock_for_runner(folder: Path) -> io.Lock { lock_folder(folder, shared: false) }
+pub fn lock_for_runner(folder: io.Folder) -> io.Lock { lock_folder(folder, shared: false) }
 
 // Like `keep_runners_out`, but waits for one that's dying, and fails if one is still alive.
-pub fn wait_for_no_runner(folder: Path) -> io.Lock { lock_folder(folder, shared: true) }
+pub fn wait_for_no_runner(folder: io.Folder) -> io.Lock { lock_folder(folder, shared: true) }
 
-fn lock_folder(folder: Path, shared: Bool) -> io.Lock {
-  io.make_private_folders(folder)
-  io.lock("{folder}/", lock_wait, shared) catch io.Error { reason: :busy, .. } {
-    fail error.other("another runner, or a job that it started, is using {folder.display()}")
+fn lock_folder(folder: io.Folder, shared: Bool) -> io.Lock {
+  folder.lock(lock_wait, shared) catch io.Error { reason: :busy, .. } {
+    fail error.other("another runner, or a job that it started, is using {folder.name}")
   }
 }
 
@@ -299,8 +299,12 @@ pub fn try_read(folder: Path, visit: fn(Str, Event)) -> Snapshot? {
   claim never uses io.File.lock except [keep_runners_out]
   claim never uses files except [files.read, keep_runners_out]
 
+  found = io.Folder.open_to_read(folder) catch io.Error { reason: :missing, .. } {
+    return Snapshot { accounts: Map(), is_runner_alive: false }
+  }
+
   // A writer saves the checkpoint after the journal, so it's read before.
-  var replay = Replay { awaited: checkpoint.read(folder) }
+  var replay = Replay { awaited: checkpoint.read(found) }
   path: Path = "{folder}/journal"
   file = io.open(path) catch io.Error { reason: :missing, .. } {
     if replay.awaited is not none { fail Unusable.shortened }
@@ -339,11 +343,22 @@ pub fn try_read(folder: Path, visit: fn(Str, Event)) -> Snapshot? {
   snapshot
 }
 
-// The journal, open for adding. Other processes may add to it too, between this one's turns.
-pub type Journal { folder: Path, replay: Replay, bookmark: io.Bookmark? }
+// The journal, open for adding. Other processes may add to it too, between this one's turns. It
+// writes through the open folder and never by its path, so nothing lands in one that replaces it.
+pub type Journal {
+  pub readonly folder: io.Folder,
+  pub readonly place: Place,
+  replay: Replay,
+  bookmark: io.Bookmark?,
+}
 
-pub fn Journal.open(folder: Path) -> Journal {
-  var journal = Journal { folder, replay: Replay {}, bookmark: none }
+pub fn Journal.open(path: Path) -> Journal {
+  folder = io.Folder.open_to_edit(path)
+  Journal.open_in(Place.of(path, folder), folder)
+}
+
+pub fn Journal.open_in(take place: Place, take folder: io.Folder) -> Journal {
+  var journal = Journal { folder, place, replay: Replay {}, bookmark: none }
   journal.refresh()
   journal
 }
@@ -374,6 +389,12 @@ pub fn Journal.append(edit self, job: Str, event: Event) -> Bool {
       and decode(written[..written.size - 1]) is some(read_back)
       and read_back.job == job
       and is_saved_form(read_back.event, event)
+  }
+
+  // It's written in this journal's own folder, which was still at its path once the turn had come.
+  claim before io.Folder.open_appender(folder, _, _) { identical(folder, old @folder) }
+  claim before io.Appender.add(_, _) {
+    after io.Folder.open_appender(_, _, _) returned _ { Place.is_unmoved returned true }
   }
 
   // The accounts take a line exactly when the file does.
@@ -427,7 +448,7 @@ fn Journal.take_turn(edit self) -> io.Appender {
 
   // It's read from the start unless it has only grown.
   claim before Replay.read_on(replay, _, _) {
-    every io.open_appender returned opened { opened.change is :grown(_) or replay.end == 0 }
+    every io.Folder.open_appender returned opened { opened.change is :grown(_) or replay.end == 0 }
   }
 
   // Nothing is cut off, or put in the checkpoint, while the journal lacks part of the saved one.
@@ -435,10 +456,11 @@ fn Journal.take_turn(edit self) -> io.Appender {
   claim before checkpoint.save(_, _) { has_reached_checkpoint() and io.Appender.sync returned _ }
 
   // Opening a journal that has been deleted would create an empty one.
-  file: Path = "{@folder}/journal"
-  if checkpoint.read(@folder) is not none and io.stat(file) is none { fail Unusable.shortened }
+  had_records = @replay.end > 0 or checkpoint.read(@folder) is not none
+  if had_records and not @folder.exists("journal") { fail Unusable.shortened }
 
-  var turn = io.open_appender(file, @bookmark.take())
+  var turn = @folder.open_appender("journal", @bookmark.take())
+  @place.check_unmoved()
   saved = checkpoint.read(@folder)  // Another writer may have moved it on during the wait.
   if turn.change is :same and saved == @replay.last_intent { return turn }
 

@@ -44,7 +44,11 @@ test "a torn last line is cut off, unless the checkpoint has it" (lost: u8, is_z
 
   // A crash that tore this intent would have left the checkpoint at the one before.
   first_line = bytes[..(bytes.find('\n') else panic("it's whole")) + 1]
-  checkpoint.save("state", Checkpoint { size: first_line.size, crc: crc.crc32(0, first_line) })
+  checkpoint.save(io.Folder.open_to_edit("state"), Checkpoint {
+    size: first_line.size,
+    crc: crc.crc32(0, first_line),
+  })
+
   expect saved_account().through == at("10:00")
   var journal = Journal.open("state")
   expect journal.append("mail", started("12:00", :unsafe))

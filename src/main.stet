@@ -10,6 +10,7 @@ import ./checkpoint
 import ./jobs { Job }
 import ./journal
 import ./launcher
+import ./place { Place }
 import ./planner
 import ./reports
 import ./resolution
@@ -112,9 +113,12 @@ claim before launcher.ending(_, _, is_stopping) {
   }
 }
 
-// Nothing starts unless the terminal was still open once its intent had been saved.
+// Nothing starts unless the terminal was still open, and the state folder still at its path, once
+// the intent had been saved.
 claim before launcher.start(_, _, _, _) {
-  after journal.Journal.append(_, _, _) returned _ { Terminals.are_open returned true }
+  after journal.Journal.append(_, _, _) returned _ {
+    Terminals.are_open returned true and Place.is_unmoved returned true
+  }
 }
 
 claim never uses exec.start except [launcher.start]
@@ -123,11 +127,13 @@ claim never uses exec.start except [launcher.start]
 claim never uses files except [
   files.read,
   io.lock,
+  io.Folder.lock,
+  io.Folder.open_to_edit,
   io.File.lock,
   io.make_private_folders,
   launcher.start,
   checkpoint.save,
-  io.open_appender,
+  io.Folder.open_appender,
   io.Appender.add,
   io.Appender.cut_to,
   io.Appender.sync,

@@ -2201,6 +2201,21 @@ test "a folder that's moved at any point of a runner's work gets nothing more fr
   })
 }
 
+test "a runner that finds its folder half removed reports the move, and not a lost journal" {
+  with_jobs(job("bill"), () => {
+    script("bill", takes: 2s)
+    go_down_for(90m)
+    runner = start_command("once")
+    wait(1_900ms)
+    io.remove(journal_file)
+    if each(false, true) { io.remove("{state_folder}/checkpoint") }
+    wait(300ms)
+    expect not io.exists(journal_file)
+    io.remove_tree(state_folder)
+    expect runner.wait_for_exit(5s) == 1 and runner.stderr().contains(moved_message)
+  })
+}
+
 test "a folder that's renamed, with a link left behind, is still the runner's" {
   with_jobs(job("bill"), () => {
     script("bill", takes: 2s)

@@ -15,6 +15,7 @@ import ./calendar { Timeline, show }
 import ./jobs { Job }
 import ./journal { Journal }
 import ./launcher
+import ./place { Place }
 import ./planner
 import ./terminals { Terminals }
 
@@ -48,7 +49,7 @@ type Runner {
 pub type Mode = once | keep_running
 
 // Returns the signal that stopped it, if one did.
-pub fn run(folder: Path, jobs_file: Path, mode: Mode) -> unix.SignalKind? {
+pub fn run(path: Path, jobs_file: Path, mode: Mode) -> unix.SignalKind? {
   printed_to = Terminals.find()
   printed_to.check_open()
   declared = jobs.read(jobs_file)
@@ -56,12 +57,20 @@ pub fn run(folder: Path, jobs_file: Path, mode: Mode) -> unix.SignalKind? {
   // This returns at once. Without it, a SIGHUP that nohup left ignored never reaches the queue.
   _ = Reload.wait(-1)
   sockets.receive_signals([:term, :int, :hup], signals => {
-    (lock, opened) = take_over(folder)
-    var runner = Runner.new(folder, lock, opened, printed_to)
-    runner.adopt(declared)
-    runner.serve(jobs_file, mode, signals) catch e {
-      runner.commands.stop_all()
-      if e is terminals.Closed(_) { record_unfinished_runs(edit runner.journal, Ending.of_stop) }
+    io.make_private_folders(path)
+    folder = io.Folder.open_to_edit(path)
+    taken = Place.of(path, folder)
+    {
+      (lock, opened) = take_over(taken, folder)
+      var runner = Runner.new(lock, opened, printed_to)
+      runner.adopt(declared)
+      runner.serve(jobs_file, mode, signals) catch e {
+        runner.commands.stop_all()
+        if e is terminals.Closed(_) { record_unfinished_runs(edit runner.journal, Ending.of_stop) }
+        fail e
+      }
+    } catch e {
+      if e is journal.Unusable(_) | io.Error(_) { taken.check_not_being_removed() }
       fail e
     }
   })
@@ -84,7 +93,7 @@ fn Runner.serve(
     }
 
     signal = most_urgent(signal, signals)
-    @terminals.check_open()
+    @check_surroundings()
     if signal is some(:term | :int) {
       @stop_commands()
       return signal
@@ -95,20 +104,28 @@ fn Runner.serve(
   }
 }
 
-// Waits for a command to exit, for the alarm, for a signal or for the terminal to close. Returns
-// the signal if one came.
+// Waits for an exit, the alarm, a signal or a reason to stop, and returns the signal if one came.
 fn Runner.wait(edit self, alarm: Moment?, signals: sockets.SignalQueue) -> unix.SignalKind? {
   (_, _, _, signal) = tasks.race(
     () => @commands.wait(),
     () => sleep_until(alarm),
-    () => watch(@terminals),
+    () => watch(@journal.place, @terminals),
     () => signals.next(clock_check_interval),
   )
   signal
 }
 
-fn watch(printed_to: Terminals) {
-  while printed_to.are_open() and tasks.sleep(watch_interval) is :woke {}
+// Returns when it's time for `check_surroundings`, which also reports any failure to look.
+fn watch(taken: Place, printed_to: Terminals) {
+  while tasks.sleep(watch_interval) is :woke {
+    if not printed_to.are_open() or not (taken.is_unmoved() catch _ { false }) { return }
+  }
+}
+
+// The terminal comes last, since looking for the folder may take a while.
+fn Runner.check_surroundings(self) {
+  @journal.place.check_unmoved()
+  @terminals.check_open()
 }
 
 // A wait can end for an exit or a SIGHUP while an earlier request to stop is still unread. So this
@@ -177,15 +194,10 @@ fn Runner.stop_commands(edit self) {
   }
 }
 
-fn Runner.new(
-  folder: Path,
-  lock: io.Lock,
-  take opened: Journal,
-  take printed_to: Terminals,
-) -> Runner {
+fn Runner.new(lock: io.Lock, take opened: Journal, take printed_to: Terminals) -> Runner {
   shared_lock = match Exec.from_file(lock.file, 0) {
     :ok(conn) => conn
-    :failed(cause) => fail io.error(folder, cause)
+    :failed(cause) => fail opened.folder.error("", cause)
   }
 
   Runner {
@@ -199,13 +211,18 @@ fn Runner.new(
 
 // Once a runner has its lock, the other commands take any run without a result to be going. So
 // crashes are recorded before that, and again after, in case another runner came and went.
-fn take_over(folder: Path) -> (io.Lock, Journal) {
+fn take_over(taken: Place, take folder: io.Folder) -> (io.Lock, Journal) {
+  // The journal is in the very folder that's locked.
+  claim if succeeds {
+    last journal.lock_for_runner(locked) returned _ and identical(locked, result.1.folder)
+  }
+
   no_runner = journal.wait_for_no_runner(folder)
-  var opened = Journal.open(folder)
+  var opened = Journal.open_in(taken, folder)
   record_unfinished_runs(edit opened, Ending.of_crash)
   _ = take no_runner
 
-  lock = journal.lock_for_runner(folder)
+  lock = journal.lock_for_runner(opened.folder)
   opened.refresh()
   record_unfinished_runs(edit opened, Ending.of_crash)
   (lock, opened)
@@ -316,7 +333,7 @@ fn Runner.launch(edit self, name: Str, due: Moment) {
   job = @declared.get(name) else panic("a removed job is never started")
 
   // Saving and logging the intent may have taken any time.
-  @terminals.check_open()
+  @check_surroundings()
   if Clock.now() - due > job.policy.max_late {
     @record(name, too_late_to_start(@journal.account(name)))
     return
