@@ -2230,3 +2230,11 @@ test "a folder that's renamed, with a link left behind, is still the runner's" {
     expect outcomes("bill") == ["completed", "completed"] and runner.exit_code() is none | some(0)
   })
 }
+
+test "a mistyped state folder doesn't look healthy" {
+  with_jobs(job("bill"), () => {
+    run_once()
+    result = run_command("--state typo failing")
+    expect result.exit_code == 1 and result.stdout == "" and result.stderr.contains("typo")
+  })
+}
