@@ -2238,3 +2238,35 @@ test "a mistyped state folder doesn't look healthy" {
     expect result.exit_code == 1 and result.stdout == "" and result.stderr.contains("typo")
   })
 }
+
+const report_commands: List<Text> = ["status", "history", "history bill", "unknown", "failing"]
+
+test "no report answers for a folder that no runner has opened, whatever else was tried on it" {
+  folder = each("typo", "deep/typo", "empty", "papers", "dangling")
+  with_jobs(job("bill"), () => {
+    io.make_folders("empty")
+    write_file("papers/list.txt", "milk\n")
+    file_details.make_symlink("gone", "dangling")
+    before = io.walk(".", _ => true).map(entry => entry.name)
+
+    earlier = each("check", "--jobs absent once", "{resolve_bill} failed")
+    _ = run_command("--state {folder} {earlier}")
+    for command in report_commands {
+      result = run_command("--state {folder} {command}")
+      expect result.exit_code == 1 and result.stdout == ""
+      expect result.stderr.lines().size == 1 and result.stderr.contains(folder)
+    }
+
+    expect io.walk(".", _ => true).map(entry => entry.name) == before
+  })
+}
+
+test "the reports work once a runner has opened the folder, even with no jobs" {
+  with_jobs("", () => {
+    run_once()
+    if each(false, true) { power_loss() }
+    expect output_of("status").starts_with("No runner is active.")
+    expect output_of("history") == "JOB  OUTCOME  TIMES  DUE  DETAIL\n"
+    expect output_of("unknown") == "" and output_of("failing") == ""
+  })
+}
