@@ -72,6 +72,9 @@ A retrying time ends as `failed`, for good, as soon as a runner sees any of thes
 `failing` prints `JOB DUE` for each job's newest due time that had a failed attempt or was resolved as
 failed, unless that time or a newer one has completed. It leaves out removed jobs.
 
+If the state folder is missing or has no journal, `status`, `history`, `unknown`, `failing` and `resolve`
+name it, create nothing and exit with 1. They work once any runner has opened it, even with no jobs.
+
 Start `catchup run` at boot or login, under something that restarts it, such as a systemd service
 with `Restart=on-failure` and `KillMode=mixed`. That mode sends SIGTERM to the runner alone. It's
 advised because a command that's signaled, and seen to exit, before the runner's own signal keeps its

@@ -281,6 +281,11 @@ pub fn keep_runners_out(folder: Path) -> io.Lock? {
   io.lock("{folder}/", 0s, shared: true) catch io.Error { reason: :busy, .. } { return none }
 }
 
+// A runner creates the journal even if it has no jobs, so this is likely to be the wrong folder.
+fn no_journal(folder: Path) -> error.Error {
+  error.other("there's no journal in {folder.display()}")
+}
+
 pub data Snapshot { accounts: Map<Text, Account>, is_runner_alive: Bool }
 
 pub fn read(folder: Path) -> Snapshot {
@@ -299,16 +304,12 @@ pub fn try_read(folder: Path, visit: fn(Str, Event)) -> Snapshot? {
   claim never uses io.File.lock except [keep_runners_out]
   claim never uses files except [files.read, keep_runners_out]
 
-  found = io.Folder.open_to_read(folder) catch io.Error { reason: :missing, .. } {
-    return Snapshot { accounts: Map(), is_runner_alive: false }
-  }
-
   // A writer saves the checkpoint after the journal, so it's read before.
-  var replay = Replay { awaited: checkpoint.read(found) }
+  var replay = Replay { awaited: checkpoint.read(io.Folder.open_to_read(folder)) }
   path: Path = "{folder}/journal"
   file = io.open(path) catch io.Error { reason: :missing, .. } {
     if replay.awaited is not none { fail Unusable.shortened }
-    return Snapshot { accounts: Map(), is_runner_alive: false }
+    fail no_journal(folder)
   }
 
   // The lines only go with the look at the runner if the file stood still for both. Each round
@@ -352,11 +353,14 @@ pub type Journal {
   bookmark: io.Bookmark?,
 }
 
+// Opens a journal that a runner has created.
 pub fn Journal.open(path: Path) -> Journal {
   folder = io.Folder.open_to_edit(path)
+  if checkpoint.read(folder) is none and not folder.exists("journal") { fail no_journal(path) }
   Journal.open_in(Place.of(path, folder), folder)
 }
 
+// Creates the journal if the folder is new.
 pub fn Journal.open_in(take place: Place, take folder: io.Folder) -> Journal {
   var journal = Journal { folder, place, replay: Replay {}, bookmark: none }
   journal.refresh()

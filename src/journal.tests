@@ -9,6 +9,7 @@ with Fs, Disk, FileInfo, FileControl = FakeDisk.new(), Random = FakeRandom.new()
 // Saves a finished run and the intent of a second, and returns the file's bytes.
 fn save_three_lines() -> List<u8> {
   io.make_folders("state")
+  io.save("state/journal", "")
   var journal = Journal.open("state")
   for event in [started("10:00", :unsafe), ended("10:00", :completed), started("11:00", :unsafe)] {
     expect journal.append("mail", event)

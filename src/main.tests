@@ -177,8 +177,8 @@ test "history accounts for every due time" {
   with_jobs(job("last", missed: "latest", max_late: "3h") + job("stuck") + "timeout = 1m", () => {
     script("last")
     script("stuck", takes: 24h)
-    expect output_of("history") == "JOB  OUTCOME  TIMES  DUE  DETAIL\n"
     go_down_for(90m)
+    expect output_of("history") == "JOB  OUTCOME  TIMES  DUE  DETAIL\n"
     run_once()
     move_clock(1h)
     write_file(jobs_file, job("last", missed: "latest", max_late: "3h"))
@@ -1216,9 +1216,9 @@ test "a delay of thousands of years is saved and read back" {
 
 test "status shows a retry and its time, and failing lists the job until it completes" {
   with_jobs(retried_job("fetch", 1) + job("bill") + job("gone"), () => {
-    expect output_of("failing") == ""
     Exec.register("/bin/sh", Script {})
     go_down_for(90m)
+    expect output_of("failing") == ""
     go_down_for(2h)
     Exec.register("/bin/sh", Script { code: 1 })
     run_once()
@@ -1550,6 +1550,7 @@ type Hours = Int where 1 <= it <= 4
 type Story {
   hour: Int = 9,
   runner: HostProcess? = none,
+  has_had_runner: Bool = false,
   behavior: Behavior = :completes,
   in_jobs_file: Map<Name, Declaration> = Map(),
   models: [ModelJob; 2] = [ModelJob {}, ModelJob {}],
@@ -1631,10 +1632,16 @@ fn Story.declare(edit self, name: Name, declaration: Declaration?) {
 }
 
 fn Story.adopt(edit self) {
+  @has_had_runner = true
   for name in Name.all { @models[Int(name)].adopt(@in_jobs_file.get(name), @hour) }
 }
 
 fn Story.check(self) {
+  if not @has_had_runner {
+    for command in report_commands { expect run_command(command).exit_code == 1 }
+    return
+  }
+
   rows = listed_history()
   expect_unknown_matches(rows)
   @check_failing_and_status()
@@ -2042,7 +2049,7 @@ test "a kill or a power cut at any point of adding a job doesn't lose its past t
     )
 
     if operation == 200 { expect crash is none }  // So no point was left out.
-    was_added = output_of("status").contains("sync")
+    was_added = io.exists(journal_file) and output_of("status").contains("sync")
     move_clock(1h)
     run_once()
     expect listed_history().map(row => (row.first, row.outcome))
