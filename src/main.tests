@@ -1246,8 +1246,8 @@ test "status shows a retry and its time, and failing lists the job until it comp
   })
 }
 
-fn old_line(name: Str, event: Str) -> Text {
-  body = `{"at":"1970-01-01T00:00:00Z","job":"` + name + `","event":` + event + `}`
+fn old_line(name: Str, event: Str, saved_at: Str = "1970-01-01T00:00:00Z") -> Text {
+  body = `{"at":"` + saved_at + `","job":"` + name + `","event":` + event + `}`
   "{Int(crc.crc32(0, body)).hex(8)} {body}\n"
 }
 
@@ -2275,5 +2275,56 @@ test "the reports work once a runner has opened the folder, even with no jobs" {
     expect output_of("status").starts_with("No runner is active.")
     expect output_of("history") == "JOB  OUTCOME  TIMES  DUE  DETAIL\n"
     expect output_of("unknown") == "" and output_of("failing") == ""
+  })
+}
+
+const retry_warning = "fetch: the clock has gone back, so the next attempt isn't until"
+
+test "a failure under a wrong clock is warned of once the clock is put right" {
+  with_jobs(retried_job("fetch", 5, "1m", "@daily"), () => {
+    script("fetch", code: 1)
+    go_down_for(24h * 3300)
+    run_once()
+    move_clock(-24h * 3269)
+
+    next_attempt = "2036-03-13T09:01:01Z"
+    expect run_command("once") == CommandResult { stderr: "{retry_warning} {next_attempt}\n" }
+    expect output_of("status")
+      .ends_with("fetch: next attempt at {next_attempt}\n{retry_warning} {next_attempt}\n")
+    expect starts() == "fetch 00:00"
+  })
+}
+
+// The job failed at that moment, and its next time isn't until 2044.
+fn write_saved_failure(failed_at: Str, next_attempt: Str) {
+  leap_monday = `"calendar":{"cron":"0 0 * 2 1#5","zone":"UTC"}`
+  due = `"due":"2016-02-29T00:00:00Z"`
+  lines = [
+    `{"scheduled":{"from":"2016-01-01T00:00:00Z",` + leap_monday + `}}`,
+    `{"started":{` + due + `,"repeat":"safe"}}`,
+    `{"retrying":{` + due + `,"detail":"exit code 1","next_attempt":"` + next_attempt + `"}}`,
+  ].map(event => old_line("fetch", event, failed_at))
+  write_file(journal_file, lines.join(""))
+}
+
+test "a saved failure is warned of if it's over a minute ahead, and a long delay alone isn't" {
+  (failed_at, next_attempt, is_warned_of) = each(
+    ("2043-01-01T00:10:00Z", "2043-01-01T00:11:00Z", true),
+    ("2027-03-01T09:01:01Z", "2027-03-01T09:02:01Z", true),
+    ("2027-03-01T09:01:00Z", "2027-03-01T09:02:00Z", false),
+    ("2016-02-29T00:00:00Z", "2043-07-17T00:00:00Z", false),
+  )
+
+  with_jobs(retried_job("fetch", 5, each("1m", "10000d"), "0 0 * 2 1#5"), () => {
+    write_saved_failure(failed_at, next_attempt)
+    warning = if is_warned_of { "{retry_warning} {next_attempt}\n" } else { "" }
+    expect run_command("once") == CommandResult { stderr: warning }
+    expect output_of("status") == """
+      No runner is active.
+      JOB    STATE     OVERDUE  UNKNOWN  NEXT DUE              LAST COMPLETED
+      fetch  retrying  0        0        2044-02-29T00:00:00Z  -
+      fetch: next attempt at {next_attempt}
+      {warning}
+      """
   })
 }
