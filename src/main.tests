@@ -1679,10 +1679,26 @@ fn Story.check_failing_and_status(self) {
     expect (state == "retrying") == is_retrying
     expect status.contains("{name}: next attempt at {due_at(model.next_attempt)[..16]}")
       == is_retrying
+    @check_clock_warning(name, status)
     if model.failing() is some(hour) { failing.add("{name} {due_at(hour)}\n") }
   }
 
   expect output_of("failing") == failing
+}
+
+// A runner that's going has to have logged the warning that `status` gives.
+fn Story.check_clock_warning(self, name: Name, status: Str) {
+  prefix = "{name}: the clock has gone back, so "
+  shown = status.lines().filter(line => line.starts_with(prefix))
+  (words, hour) = @models[Int(name)].clock_warning(@hour) else {
+    expect shown.is_empty()
+    return
+  }
+
+  expect shown.size == 1 and shown[0].starts_with("{prefix}{words} {due_at(hour)[..13]}")
+  if @runner is some(runner) {
+    expect runner.stderr().lines().last_where(line => line.starts_with(prefix)) == shown[0]
+  }
 }
 
 fn draw_step(edit rng: random.Rng) -> Step {
@@ -1773,6 +1789,32 @@ test "a retry agrees with the model after downtime, whatever its job declares" {
     :pass_hours(each(1, 2, 3)),
     each(:run_once, :start_runner),
     :pass_hours(1),
+  ])
+}
+
+// Random stories seldom set the clock back to between a due time and its failure.
+test "the warnings agree with the model, however far the clock goes back after a failure" {
+  declared = Declaration {
+    period: 1,
+    is_latest: each(false, true),
+    expires: false,
+    is_safe: true,
+    retries: 3,
+    delay: 2,
+  }
+
+  play_story([
+    :declare(:sync, declared),
+    :run_once,
+    :set_behavior(:exits_with_error),
+    :pass_hours(3),
+    each(:run_once, :start_runner),
+    :set_clock_back(each(1, 2, 3, 4)),
+    :start_runner,
+    :pass_hours(1),
+    :pass_hours(2),
+    :pass_hours(3),
+    :set_clock_back(1),
   ])
 }
 
@@ -2326,5 +2368,36 @@ test "a saved failure is warned of if it's over a minute ahead, and a long delay
       fetch: next attempt at {next_attempt}
       {warning}
       """
+  })
+}
+
+test "a runner warns once each time that it finds the clock behind a failure" {
+  with_jobs(retried_job("fetch", 5, "5h"), () => {
+    script("fetch", code: 1)
+    go_down_for(210m)
+    runner = start_command("run")
+    wait(2s)
+    for count in 1..=2 {
+      move_clock(-1h)
+      wait(1m)
+      expect runner.stderr().count(retry_warning) == count
+      move_clock(1h)
+      wait(6s)
+    }
+  })
+}
+
+test "a failure is warned of even if the clock is put right while it waits to be saved" {
+  with_jobs(retried_job("fetch", 5), () => {
+    script("fetch", takes: 2s, code: 1)
+    go_down_for(24h)
+    runner = start_command("run")
+    wait(1s)
+    resolver = io.lock(journal_file)
+    wait(2s)
+    move_clock(-20h)
+    _ = take resolver
+    wait(1s)
+    expect runner.stderr().contains(retry_warning)
   })
 }

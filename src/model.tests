@@ -34,6 +34,7 @@ pub data ModelJob {
   // The hour that each failed attempt was due, along with the runs that were resolved as failed.
   failures: List<Int> = [],
   next_attempt: Int = 0,
+  last_failed_at: Int = 0,
 }
 
 fn ModelJob.latest(self) -> Int { @outcomes.keys().last() else -1 }
@@ -111,6 +112,7 @@ fn ModelJob.start(edit self, hour: Int, now: Int, behavior: Behavior) {
   if behavior == :exits_with_error {
     @failures.push(hour)
     @next_attempt = now + declared.delay
+    @last_failed_at = now
     if declared.is_safe { @outcomes[hour] = "retrying" }
   }
 }
@@ -130,6 +132,18 @@ pub fn ModelJob.completed(self) -> List<Int> {
 pub fn ModelJob.failing(self) -> Int? {
   if @declaration is none { return none }
   @failures.filter(failed => @completed().all(hour => hour < failed)).max()
+}
+
+// Returns the words that say what a clock that has gone back is holding up, and the hour they name.
+pub fn ModelJob.clock_warning(self, now: Int) -> (Text, Int)? {
+  if @declaration is none { return none }
+  reached = max(@latest(), @calendars.last()?.0 else 0)
+  if now < reached { return ("nothing is due until after", reached) }
+  if @outcomes.get(@latest()) == "retrying" and now < @last_failed_at {
+    return ("the next attempt isn't until", @next_attempt)
+  }
+
+  none
 }
 
 table outcome_of(behavior: Behavior) -> Text {
