@@ -53,6 +53,8 @@
 - An unsafe job's unknown run doesn't hold up its later times.
 - After a clock that was far ahead, a job stays quiet until the clock catches up. The runner and
   `status` say so, and renaming the job starts it afresh.
+- A runner that has warned that nothing is due warns again, about the retry, if the clock then comes to
+  between the job's due time and its last failure. A removed job gets neither warning.
 - If a start times out, or the system is busy or gives no clear reason, the command may have run, so
   the run is unknown. A safe job then waits at least 10 s, and `once` may leave it for next time.
 - Stopping the runner sends its commands SIGTERM, and SIGKILL 10 s later. Their runs are unknown,

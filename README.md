@@ -53,6 +53,9 @@ A due time that's waiting for another attempt is `retrying`, and stays so throug
 With `missed = all`, later times wait behind it. `once` starts only the retries whose time had come
 when it began. An interrupted attempt is unknown, and uses up no retry.
 
+The next attempt's time stays fixed if the clock is set back. While the clock is over a minute behind the
+last failure, the runner and `status` warn of that, unless they're warning that nothing is due at all.
+
 A retrying time ends as `failed`, for good, as soon as a runner sees any of these:
 - It has failed more than the job's present `retries` times.
 - Its next attempt would start more than `max_late` late.
@@ -232,7 +235,8 @@ Reading the jobs file, the reports, what a command is given, and that the runner
 what the planner proposes, reloads, stops and records a crash.
 - Long random stories mix `run`, `once`, kills, power cuts, reloads, failures, `resolve` and changes
   of the clock. After each step, the commands started, their attempts, `history`, `unknown`, `failing`,
-  and the retries and last completed times in `status` have to match a plain model.
+  the retries and last completed times in `status`, and the warnings about the clock have to match a
+  plain model.
 - Simulations add kills, power cuts, failing disks and clock jumps in the middle of `once`, `run`, a
   reload, a `resolve`, a retry, adding a job, and a clock that's being set back.
 - `unknown`, `history`, `resolve` and a second runner are tried at each point of a runner's start.

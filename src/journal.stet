@@ -107,6 +107,7 @@ spec fn is_torn(rest: [u8]) -> Bool {
 // What the lines so far add up to. `end` is where the last whole one ends.
 type Replay {
   accounts: Map<Text, Account> = Map(),
+  failed_at: Map<Text, Moment> = Map(),  // when an attempt last left each job retrying
   end: Size = 0,
   line_count: Int = 0,
   crc: u32 = 0,  // of all those lines
@@ -157,6 +158,7 @@ fn Replay.add(edit self, line: [u8]) -> Record? {
   @end += line.size + 1
   @line_count += 1
   @crc = crc.crc32(crc.crc32(@crc, line), "\n")
+  if record.event is :retrying(_) { @failed_at[record.job] = record.at }
   if record.event is :started(_) {
     @last_intent = Checkpoint { size: @end, crc: @crc }
     if @awaited == @last_intent { @awaited = none }
@@ -286,7 +288,11 @@ fn no_journal(folder: Path) -> error.Error {
   error.other("there's no journal in {folder.display()}")
 }
 
-pub data Snapshot { accounts: Map<Text, Account>, is_runner_alive: Bool }
+pub data Snapshot {
+  accounts: Map<Text, Account>,
+  failed_at: Map<Text, Moment>,
+  is_runner_alive: Bool,
+}
 
 pub fn read(folder: Path) -> Snapshot {
   loop {
@@ -333,7 +339,12 @@ pub fn try_read(folder: Path, visit: fn(Str, Event)) -> Snapshot? {
   if seen != opened and not replay.is_start_of(file) { return none }
   if replay.awaited is not none { fail Unusable.shortened }
 
-  var snapshot = Snapshot { accounts: take replay.accounts, is_runner_alive }
+  var snapshot = Snapshot {
+    accounts: take replay.accounts,
+    failed_at: take replay.failed_at,
+    is_runner_alive,
+  }
+
   if is_runner_alive { return snapshot }
 
   for name, edit job in snapshot.accounts {
@@ -376,6 +387,8 @@ pub fn Journal.refresh(edit self) {
 pub fn Journal.accounts(self) -> read Map<Text, Account> { @replay.accounts }
 
 pub fn Journal.account(self, job: Str) -> read Account { @replay.account(job) }
+
+pub fn Journal.failed_at(self, job: Str) -> Moment? { @replay.failed_at.get(job) }
 
 // Returns true once the event is on the disk, or false if the job's account refuses it. After a
 // failure, the accounts may be ahead of the disk, so this Journal mustn't be used again.
@@ -426,8 +439,9 @@ pub fn Journal.append(edit self, job: Str, event: Event) -> Bool {
       and after io.Appender.add(_, _) returned _ { io.Appender.sync returned _ }
   }
 
+  at = Clock.now()  // The clock may be changed during the wait for a turn.
   var turn = @take_turn()
-  line = encode(Record { at: Clock.now(), job, event })
+  line = encode(Record { at, job, event })
   is_accepted = @replay.add(line) is not none
   if is_accepted {
     turn.add(line + "\n")

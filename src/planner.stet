@@ -35,10 +35,20 @@ pub fn calendar_change(
   :scheduled(Era { from: max(now, job.reached()), calendar: declared, past_time })
 }
 
-// Says why a job is quiet, if the clock has gone back by more than a time server's usual nudge.
-pub fn clock_warning(job: Account, now: Moment) -> Text? {
-  if job.reached() - now <= 1m or job.eras.last()?.calendar is none { return none }
-  "the clock has gone back, so nothing is due until after {calendar.show(job.reached())}"
+// A time server may set the clock back this far as a matter of course.
+const clock_nudge = 1m
+
+// Says why a job is quiet, if the clock has gone back by more than a nudge.
+// `failed_at` is when an attempt last left it retrying.
+pub fn clock_warning(job: Account, failed_at: Moment?, now: Moment) -> Text? {
+  if job.eras.last()?.calendar is none { return none }
+  if job.reached() - now > clock_nudge {
+    return "the clock has gone back, so nothing is due until after {calendar.show(job.reached())}"
+  }
+
+  :retrying(next_attempt) = job.phase else return none
+  if (try failed_at) - now <= clock_nudge { return none }
+  "the clock has gone back, so the next attempt isn't until {calendar.show(next_attempt)}"
 }
 
 // Returns the next step, or none if there's nothing to do yet. Only the due times up to `until`

@@ -41,7 +41,7 @@ type Runner {
   // The job that was first to find no room for its command, as an index into `timelines`.
   first_in_line: Size? = none,
   paused_until: Map<Text, MonotonicTime> = Map(),
-  warned_of_clock: Set<Text> = Set(),
+  clock_warnings: Map<Text, Text> = Map(),  // those that have been logged, and still apply
 }
   claim jobs.is_by_name(@declared)
 
@@ -142,13 +142,16 @@ fn most_urgent(first: unix.SignalKind?, signals: sockets.SignalQueue) -> unix.Si
   signal
 }
 
-// Warns once for each time that a job finds the clock set back.
+// Warns once for each time that a job finds the clock set back, unless the warning changes.
 fn Runner.warn_of_clock(edit self) {
   now = Clock.now()
   for name, job in @journal.accounts() {
-    match planner.clock_warning(job, now) {
-      some(warning) => if @warned_of_clock.add(name) { log(name, warning) }
-      none => @warned_of_clock.swap_remove(name)
+    match planner.clock_warning(job, @journal.failed_at(name), now) {
+      some(warning) => if @clock_warnings.get(name) != warning {
+        log(name, warning)
+        @clock_warnings[name] = warning
+      }
+      none => _ = @clock_warnings.swap_remove(name)
     }
   }
 }
