@@ -2250,6 +2250,21 @@ test "a folder that's moved at any point of a runner's work gets nothing more fr
   })
 }
 
+test "resolve saves nothing in a folder that replaced the one it opened" {
+  with_jobs(job("bill"), () => {
+    crash_during(["bill"])
+    writer = io.lock(journal_file)
+    resolver = start_command("{resolve_bill} failed")
+    wait(1s)
+
+    // A removal would fail here, since a writer that waits for its turn makes the journal again.
+    each(Move.swapped_for_copy, Move.swapped_for_empty, Move.renamed).apply()
+    found = state_files()
+    _ = take writer
+    expect resolver.wait_for_exit(5s) == 1 and state_files() == found
+  })
+}
+
 test "a runner that finds its folder half removed reports the move, and not a lost journal" {
   with_jobs(job("bill"), () => {
     script("bill", takes: 2s)
