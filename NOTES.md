@@ -76,7 +76,7 @@
   finds that the journal has lost or changed a line, it stops its commands and exits with 1. A run
   whose intent was saved but whose checkpoint wasn't is unknown, though it never started.
 - If nothing is at the state folder's path, a runner gives a link 2 s to appear there before it stops.
-  It saves and starts nothing meanwhile. `resolve` refuses a folder that's moved under it in the same way.
+  It saves and starts nothing meanwhile. `resolve` also refuses a folder that's moved under it.
 - The state folder may be a link, but the journal and the checkpoint in it may not.
 - When no runner is going, a report holds the folder's lock for an instant, to find that out. If it's
   suspended just then, a new runner exits with 1, as it would beside another.

@@ -53,8 +53,9 @@ A due time that's waiting for another attempt is `retrying`, and stays so throug
 With `missed = all`, later times wait behind it. `once` starts only the retries whose time had come
 when it began. An interrupted attempt is unknown, and uses up no retry.
 
-The next attempt's time stays fixed if the clock is set back. While the clock is over a minute behind the
-last failure, the runner and `status` warn of that, unless they're warning that nothing is due at all.
+The next attempt's time stays fixed if the clock is set back. While the clock is over a minute behind
+the last failure, the runner and `status` warn of that, unless they're warning that nothing is due at
+all.
 
 A retrying time ends as `failed`, for good, as soon as a runner sees any of these:
 - It has failed more than the job's present `retries` times.
@@ -75,16 +76,19 @@ A retrying time ends as `failed`, for good, as soon as a runner sees any of thes
 `failing` prints `JOB DUE` for each job's newest due time that had a failed attempt or was resolved as
 failed, unless that time or a newer one has completed. It leaves out removed jobs.
 
-If the state folder is missing or has no journal, `status`, `history`, `unknown`, `failing` and `resolve`
-name it, create nothing and exit with 1. They work once any runner has opened it, even with no jobs.
+If the state folder is missing or has no journal, `status`, `history`, `unknown`, `failing` and
+`resolve` name it, create nothing and exit with 1. They work once any runner has opened it, even with
+no jobs.
+
+SIGHUP reloads the jobs even under `nohup`.
 
 Start `catchup run` at boot or login, under something that restarts it, such as a systemd service
 with `Restart=on-failure` and `KillMode=mixed`. That mode sends SIGTERM to the runner alone. It's
 advised because a command that's signaled, and seen to exit, before the runner's own signal keeps its
 exit status. So a run that a shutdown cut short could count as completed or failed, and not unknown.
 
-If a runner's standard output or error is a terminal that closes, it stops within 5 s as at SIGTERM, but
-exits with 1. Its unfinished runs are unknown, and later times wait for the next runner. With both
+If a runner's standard output or error is a terminal that closes, it stops within 5 s as at SIGTERM,
+but exits with 1. Its unfinished runs are unknown, and later times wait for the next runner. With both
 streams sent elsewhere, it carries on.
 
 When you've found out how an unknown run ended, or have done its work by hand, settle it as
@@ -114,8 +118,8 @@ Losing only records that came after the latest start counts as a crash. After a 
 the runner recovers unaided. An older version's folder is protected once this runner has opened it.
 
 ## Limits
-- Restoring the whole state folder isn't noticed, and nor is losing the checkpoint along with the
-  journal's records. The lost runs may then be started again, even if they're unsafe.
+- Restoring the whole state folder between runners isn't noticed, and nor is losing the checkpoint
+  along with the journal's records. The lost runs may then be started again, even if they're unsafe.
 - A suspended `status`, `history`, `unknown` or `failing` doesn't delay a runner that's going. A suspended
   `resolve` may hold it up, with its timeouts and its stop, until that's resumed or ended.
 - Commands print where the runner does. If that's a pipe that has closed, as after `| head`, or a file on
@@ -211,8 +215,8 @@ schedule's first time after any moment, which is only tested. So is loading the 
 **The journal.**
 - A line is appended only if the job's account has just accepted it.
 - A runner opens its journal in the very folder that it locks, and a line is appended only through that
-  open folder, after finding it still at its path. That the runner keeps its lock, tells folders apart
-  and stops in time is only tested.
+  open folder, after finding it still at its path. That the runner keeps that journal and that lock,
+  tells folders apart and stops in time is only tested.
 - A restart gets the same accounts as the last writer had, if the file holds that writer's lines and
   at most a torn one after them. What a crash leaves in the file, and catching up with another writer,
   are only tested.
