@@ -13,7 +13,10 @@ import server/scenarios {
   remove_file, run_command, set_disk_fault, start_command, wait, write_file,
 }
 
-import ./calendar { show }
+import ./end_to_end/helpers/observed {
+  Listed, details, due_at, echoed, expect_unknown_matches, hour_of, hours_started, launches,
+  listed_history, outcomes, output_of, starts,
+}
 import ./model { Behavior, Declaration, ModelJob }
 import ./resolution { Verdict }
 import ./samples { at }
@@ -53,13 +56,6 @@ fn with_jobs(declared: Str, scene: fn()) {
   )
 }
 
-// Returns what a command prints. It has to succeed.
-fn output_of(arguments: Str) -> Text {
-  result = run_command(arguments)
-  expect result.exit_code == 0
-  result.stdout
-}
-
 test "check shows when each job is next due" {
   with_jobs(job("mail") + job("backup", "30 2 * * *") + "zone = Europe/Berlin", () => {
     expect output_of("check") == """
@@ -84,11 +80,6 @@ test "a jobs file that's wrong or missing exits with 2" {
 // Makes the command `name` take this long, and exit with this code.
 fn script(name: Str, takes: Duration = 1s, code: Int = 0) {
   Exec.register("/bin/sh", Script { steps: [:sleep(takes)], code }, [name])
-}
-
-// Lists the commands that were started, each with the time of day that it was due.
-fn starts() -> Text {
-  Exec.start_settings.map(start => "{start.env[0].value} {start.env[1].value[11..16]}").join(", ")
 }
 
 fn run_once() { expect run_command("once").exit_code == 0 }
@@ -228,17 +219,13 @@ test "after a crash, a safe run is retried and an unsafe one is listed" {
   })
 }
 
-fn attempts_started() -> List<Text> {
-  Exec.start_settings.map(start => "{start.env[2].name}={start.env[2].value}")
-}
-
 test "a command is told which attempt at its due time it is" {
   with_jobs(job("sync", repeat: "safe"), () => {
     crash_during(["sync"])
     move_clock(1h)
     run_once()
     expect starts() == "sync 10:00, sync 10:00, sync 11:00"
-    expect attempts_started() == ["CATCHUP_ATTEMPT=1", "CATCHUP_ATTEMPT=2", "CATCHUP_ATTEMPT=1"]
+    expect launches().map(launch => launch.attempt) == ["1", "2", "1"]
   })
 }
 
@@ -555,14 +542,6 @@ test "a job that's quiet after a wrong clock says so, and starts afresh under a 
   })
 }
 
-// Returns the outcome of each of a job's due times, as `history` prints them.
-fn outcomes(name: Str) -> List<Text> {
-  output_of("history {name}").lines()[1..].flat_map(line => {
-    cells = line.words().list()
-    List.filled(cells[2].to_int() else panic("TIMES is a number"), copy cells[1])
-  })
-}
-
 test "whatever fails, each due time is accounted for once, and nothing unsafe is repeated" {
   set_time_limit(300s)
   twice_a_year = "0 10,11 1 3 *"
@@ -620,7 +599,7 @@ test "an exit, a due time and a signal that come together are each dealt with" {
       expect runner.exit_code() == 143 and runner.stderr().count("reloaded") == 1
     })
 
-    expect Exec.start_settings.size == 3
+    expect launches().size == 3
     expect outcomes("bill") == ["completed", "completed"] and outcomes("mail") == ["completed"]
   })
 }
@@ -716,21 +695,19 @@ const old_intent = [
   "\n",
 ].join("")
 
-fn due_times_started() -> List<Text> { Exec.start_settings.map(start => start.env[1].value) }
-
 test "an old journal with a torn intent opens, and is protected from then on" {
   with_jobs(job("diary", "0 0 1 1 *"), () => {
     script("diary")
     write_file(journal_file, old_journal + old_intent[..50])
     run_once()
-    expect due_times_started() == ["2020-01-01T00:00:00Z", "2021-01-01T00:00:00Z"]
+    expect echoed("diary") == ["2020-01-01T00:00:00Z 1", "2021-01-01T00:00:00Z 1"]
 
     for damaged in [old_journal + "\u{0}".repeat(40), old_journal, ""] {
       write_file(journal_file, damaged)
       for command in ["once", "unknown", "history"] { expect_refusal(command) }
     }
 
-    expect output_of("--state fresh once") == "" and due_times_started().size == 2
+    expect output_of("--state fresh once") == "" and launches().size == 2
   })
 }
 
@@ -740,7 +717,7 @@ test "an old journal with a torn result opens, and its run is unknown" {
     script("diary")
     write_file(journal_file, old_journal + old_intent + torn)
     run_once()
-    expect due_times_started() == ["2021-01-01T00:00:00Z"]
+    expect echoed("diary") == ["2021-01-01T00:00:00Z 1"]
     expect output_of("unknown") == "diary 2020-01-01T00:00:00Z\n"
   })
 }
@@ -869,7 +846,7 @@ test "a runner recovers unaided from a kill or a power cut at any point, even in
 
     if operation == 200 { expect crash is none }  // So no point was left out.
     run_once()
-    expect due_times_started() is [] | ["2021-01-01T00:00:00Z"]
+    expect echoed("diary") is [] | ["2021-01-01T00:00:00Z 1"]
     expect outcomes("diary") is ["unknown", "unknown" | "completed"]
   })
 }
@@ -1038,11 +1015,6 @@ fn retried_job(
   job(name, cron, missed, max_late, "safe") + "retries = {retries}\nretry_delay = {delay}\n"
 }
 
-// Returns the outcome and the detail of each of a job's rows in `history`.
-fn details(name: Str) -> List<Text> {
-  listed_history().filter(row => row.job == name).map(row => "{row.outcome}: {row.detail}")
-}
-
 test "a runner retries on time until the retries are used up, and other jobs carry on" {
   with_jobs(retried_job("fetch", 2, "62s") + job("mail", "31 10 * * *"), () => {
     script("fetch", code: 7)
@@ -1125,7 +1097,7 @@ test "an interrupted attempt uses up no retry, and earlier failures still count"
     _ = start_command("run")
     wait(5m)
     expect details("fetch") == ["failed: exit code 1, attempt 4"]
-    expect attempts_started().last() == "CATCHUP_ATTEMPT=4"
+    expect launches().last()?.attempt == "4"
   })
 }
 
@@ -1256,13 +1228,6 @@ fn two_missed_years(name: Str) -> Text {
   yearly = `"calendar":{"cron":"0 0 1 1 *","zone":"UTC"}`
   old_line(name, `{"scheduled":{"from":"2019-06-01T00:00:00Z",` + yearly + `}}`)
     + old_line(name, `{"scheduled":{"from":"2021-06-01T00:00:00Z"}}`)
-}
-
-// Lists a job's commands as `echo $CATCHUP_DUE $CATCHUP_ATTEMPT` would.
-fn echoed(name: Str) -> List<Text> {
-  Exec.start_settings
-    .filter(start => start.env[0].value == name)
-    .map(start => "{start.env[1].value} {start.env[2].value}")
 }
 
 test "once the network is back, a failed fetch is retried and its later times follow" {
@@ -1490,45 +1455,6 @@ test "a wrong first_due exits with 2" {
       stderr: "catchup: {jobs_file}:7: first_due must be next or previous\n",
     }
   })
-}
-
-// The rest of these tests count hours from the midnight that their first day begins with.
-fn hour_of(text: Str) -> Int {
-  since_midnight = (time.parse(text) else panic("{text} isn't a time")) - at("00:00")
-  since_midnight.seconds() / 3600
-}
-
-fn due_at(hour: Int) -> Text { show(at("00:00") + 1h * hour) }
-
-// Returns the hour that each of a job's commands was due.
-fn hours_started(name: Str) -> List<Int> {
-  Exec.start_settings
-    .filter(start => start.env[0].value == name)
-    .map(start => hour_of(start.env[1].value))
-}
-
-// A row of `history`.
-data Listed { job: Text, outcome: Text, count: Int, first: Int, last: Int, detail: Text }
-
-fn listed_history() -> List<Listed> {
-  output_of("history").lines()[1..].map(line => {
-    cells = line.words().list()
-    [name, outcome, count, due, ..] = cells else panic("a row has four cells")
-    (first, last) = due.cut_text("..")
-    Listed {
-      job: name,
-      outcome,
-      count: count.to_int() else panic("TIMES is a number"),
-      first: hour_of(first),
-      last: hour_of(last else first),
-      detail: cells[4..].join(" "),
-    }
-  })
-}
-
-fn expect_unknown_matches(rows: [Listed]) {
-  unknown = rows.filter(row => row.outcome == "unknown").map(row => "{row.job} {due_at(row.first)}")
-  expect output_of("unknown").lines().map(line => copy line).sorted() == unknown.sorted()
 }
 
 type Name = bill | sync
@@ -1870,7 +1796,7 @@ fn jobs_for_faults(cron: Str = "0 10-14 1 3 *", zone: Str = "UTC") -> Text {
 // Runs `work` with faults, lets a runner finish the day, and then checks the rules in NOTES.md.
 fn check_under_faults(work: fn()) {
   rows_before = listed_history()
-  starts_before = Exec.start_settings.size
+  starts_before = launches().size
   simulate(work)
 
   // Twice, since a simulation may cut the power again after the first.
@@ -1887,8 +1813,8 @@ fn check_under_faults(work: fn()) {
   // What was settled stays so, and isn't started again.
   for row in rows_before.filter(row => row.outcome is not "unknown" | "running") {
     expect rows.has(row)
-    for start in Exec.start_settings[starts_before..] {
-      expect start.env[0].value != row.job or hour_of(start.env[1].value) > row.last
+    for launch in launches()[starts_before..] {
+      expect launch.job != row.job or hour_of(launch.due) > row.last
     }
   }
 }
@@ -2048,7 +1974,7 @@ test "whatever fails, a due time gets just the retries that it's allowed" {
     interrupted = read_file(journal_file)?.count(`"outcome":"unknown"`) else 0
     [row] = listed_history() else panic("there's one due time")
     expect row.outcome == "failed" and row.detail.ends_with(", attempt {3 + interrupted}")
-    expect Exec.start_settings.size <= 3 + interrupted
+    expect launches().size <= 3 + interrupted
   })
 }
 
