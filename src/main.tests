@@ -90,6 +90,28 @@ fn go_down_for(downtime: Duration) {
   move_clock(downtime)
 }
 
+// Runs `once`, and kills it or cuts the power. The test is run again for each file operation.
+fn crash_once_at_each_file_operation() {
+  (operation, is_power_cut) = (each(1..=200), each(false, true))
+  (_, crash) = sim.pause_at_file_operation(
+    operation,
+    1m,
+    () => run_command("once"),
+    runner => if is_power_cut { power_loss() } else { sim.kill(runner) },
+  )
+
+  if operation == 200 { expect crash is none }  // So no point was left out.
+}
+
+// Lets a runner deal with whatever a simulation left, late on the first day.
+fn finish_the_day() {
+  move_clock(at("23:00") - Clock.now())
+
+  // Twice, since a simulation may cut the power again after the first.
+  _ = run_command("once")
+  run_once()
+}
+
 test "after downtime, each job catches up as it declares" {
   with_jobs(job("each") + job("last", missed: "latest") + job("soon", max_late: "10m"), () => {
     script("each")
@@ -552,11 +574,7 @@ test "whatever fails, each due time is accounted for once, and nothing unsafe is
     Exec.register("/bin/sh", Script { steps: [:sleep(1s)] })
     go_down_for(150m)
     _ = simulate(() => run_command("once"))
-
-    // Twice, since a simulation may cut the power again after the first.
-    move_clock(at("23:00") - Clock.now())
-    _ = run_command("once")
-    run_once()
+    finish_the_day()
 
     // A run can fail here because the simulation also breaks child processes.
     bills = outcomes("bill")
@@ -696,7 +714,7 @@ const old_intent = [
 ].join("")
 
 test "an old journal with a torn intent opens, and is protected from then on" {
-  with_jobs(job("diary", "0 0 1 1 *"), () => {
+  with_jobs(job("diary", new_year), () => {
     script("diary")
     write_file(journal_file, old_journal + old_intent[..50])
     run_once()
@@ -713,7 +731,7 @@ test "an old journal with a torn intent opens, and is protected from then on" {
 
 test "an old journal with a torn result opens, and its run is unknown" {
   torn = `004a8f5f {"at":"1970-01-01T00:00:00Z","job":"diary","event":`
-  with_jobs(job("diary", "0 0 1 1 *"), () => {
+  with_jobs(job("diary", new_year), () => {
     script("diary")
     write_file(journal_file, old_journal + old_intent + torn)
     run_once()
@@ -833,18 +851,10 @@ test "one zero or a lost newline in the journal's last intent is refused once it
 
 test "a runner recovers unaided from a kill or a power cut at any point, even in an old folder" {
   set_time_limit(120s)
-  (operation, is_power_cut) = (each(1..=200), each(false, true))
-  with_jobs(job("diary", "0 0 1 1 *"), () => {
+  with_jobs(job("diary", new_year), () => {
     script("diary")
     write_file(journal_file, old_journal + old_intent + "004a8f")
-    (_, crash) = sim.pause_at_file_operation(
-      operation,
-      1m,
-      () => run_command("once"),
-      runner => if is_power_cut { power_loss() } else { sim.kill(runner) },
-    )
-
-    if operation == 200 { expect crash is none }  // So no point was left out.
+    crash_once_at_each_file_operation()
     run_once()
     expect echoed("diary") is [] | ["2021-01-01T00:00:00Z 1"]
     expect outcomes("diary") is ["unknown", "unknown" | "completed"]
@@ -898,7 +908,7 @@ test "a suspended report doesn't call the journal damaged when a runner writes o
   set_time_limit(120s)
   command = each("history", "unknown")
   torn = each("", "004a8f", "\u{0}".repeat(30) + "\n")
-  with_jobs(job("diary", "0 0 1 1 *"), () => {
+  with_jobs(job("diary", new_year), () => {
     script("diary", takes: 1m)
     write_file(journal_file, old_journal + old_intent + torn)
     check_suspended_report(command, () => {
@@ -1054,13 +1064,7 @@ test "a stop or a crash during the wait changes neither the time nor the count" 
     go_down_for(90m)
     runner = start_command("run")
     wait(1m)
-    how = each(Stop.all)
-    if how == :power_cut {
-      power_loss()
-    } else {
-      runner.signal(if how == :sigterm { :term } else { :kill })
-    }
-
+    each(Stop.all).apply(runner)
     wait(1s)
     write_file(jobs_file, retried_job("fetch", 1, each("1s", "5h")))
     expect run_command("resolve fetch 2027-03-01T10:00:00Z {each("failed", "completed")}").exit_code
@@ -1218,7 +1222,7 @@ test "status shows a retry and its time, and failing lists the job until it comp
   })
 }
 
-fn old_line(name: Str, event: Str, saved_at: Str = "1970-01-01T00:00:00Z") -> Text {
+fn journal_line(name: Str, event: Str, saved_at: Str = "1970-01-01T00:00:00Z") -> Text {
   body = `{"at":"` + saved_at + `","job":"` + name + `","event":` + event + `}`
   "{Int(crc.crc32(0, body)).hex(8)} {body}\n"
 }
@@ -1226,15 +1230,14 @@ fn old_line(name: Str, event: Str, saved_at: Str = "1970-01-01T00:00:00Z") -> Te
 // The job has missed the first days of 2020 and 2021.
 fn two_missed_years(name: Str) -> Text {
   yearly = `"calendar":{"cron":"0 0 1 1 *","zone":"UTC"}`
-  old_line(name, `{"scheduled":{"from":"2019-06-01T00:00:00Z",` + yearly + `}}`)
-    + old_line(name, `{"scheduled":{"from":"2021-06-01T00:00:00Z"}}`)
+  journal_line(name, `{"scheduled":{"from":"2019-06-01T00:00:00Z",` + yearly + `}}`)
+    + journal_line(name, `{"scheduled":{"from":"2021-06-01T00:00:00Z"}}`)
 }
 
 test "once the network is back, a failed fetch is retried and its later times follow" {
-  yearly = "0 0 1 1 *"
-  declared = retried_job("fetch", 2, "1s", yearly)
-    + job("nap", yearly, missed: "latest")
-    + retried_job("sync", 1, "1s", yearly, missed: "latest")
+  declared = retried_job("fetch", 2, "1s", new_year)
+    + job("nap", new_year, missed: "latest")
+    + retried_job("sync", 1, "1s", new_year, missed: "latest")
   with_jobs(declared, () => {
     script("fetch", takes: 1ms, code: 1)
     script("nap", takes: 3s, code: 4)
@@ -1270,13 +1273,13 @@ test "once the network is back, a failed fetch is retried and its later times fo
 }
 
 test "adding retries revives no failure in an old journal, and its crashed run uses none up" {
-  with_jobs(job("fetch", "0 0 1 1 *", repeat: "safe") + "retries = 1", () => {
+  with_jobs(job("fetch", new_year, repeat: "safe") + "retries = 1", () => {
     script("fetch", code: 1)
     runs = [
       `{"started":{"due":"2020-01-01T00:00:00Z","repeat":"safe"}}`,
       `{"ended":{"due":"2020-01-01T00:00:00Z","outcome":"failed","detail":"exit code 6"}}`,
       `{"started":{"due":"2021-01-01T00:00:00Z","repeat":"safe"}}`,
-    ].map(event => old_line("fetch", event))
+    ].map(event => journal_line("fetch", event))
     write_file(journal_file, two_missed_years("fetch") + runs.join(""))
     run_once()
     expect echoed("fetch") == ["2021-01-01T00:00:00Z 2"]
@@ -1380,7 +1383,7 @@ test "a job that an old journal has as removed gets one past time when it's put 
       `{"ended":{"due":"2020-01-01T00:00:00Z","outcome":"completed","detail":""}}`,
       `{"scheduled":{"from":"2020-06-01T00:00:00Z"}}`,
     ]
-    write_file(journal_file, events.map(event => old_line("report", event)).join(""))
+    write_file(journal_file, events.map(event => journal_line("report", event)).join(""))
     run_once()
     expect echoed("report") == ["2027-01-01T00:00:00Z 1"] and listed_history().size == 2
   })
@@ -1458,7 +1461,16 @@ test "a wrong first_due exits with 2" {
 }
 
 type Name = bill | sync
+
 type Stop = sigterm | sigkill | power_cut
+
+fn Stop.apply(self, runner: HostProcess) {
+  match self {
+    :sigterm => runner.signal(:term)
+    :sigkill => runner.signal(:kill)
+    :power_cut => power_loss()
+  }
+}
 
 type Step =
   | start_runner
@@ -1523,12 +1535,7 @@ fn Story.play(edit self, step: Step) {
 fn Story.stop_runner(edit self, how: Stop) {
   runner = @runner.take() else return
   expect runner.exit_code() is none
-  match how {
-    :sigterm => runner.signal(:term)
-    :sigkill => runner.signal(:kill)
-    :power_cut => power_loss()
-  }
-
+  how.apply(runner)
   expect runner.wait_for_exit(11s) is not none
   for edit model in @models { model.lose_runner() }
 }
@@ -1798,11 +1805,7 @@ fn check_under_faults(work: fn()) {
   rows_before = listed_history()
   starts_before = launches().size
   simulate(work)
-
-  // Twice, since a simulation may cut the power again after the first.
-  move_clock(at("23:00") - Clock.now())
-  _ = run_command("once")
-  run_once()
+  finish_the_day()
 
   rows = listed_history()
   expect_unknown_matches(rows)
@@ -1927,19 +1930,11 @@ test "whatever fails while the clock is set back, nothing that finished runs aga
 
 test "a kill or a power cut at any point of a failed attempt gets no early or extra retry" {
   set_time_limit(120s)
-  (operation, is_power_cut) = (each(1..=200), each(false, true))
   with_jobs(retried_job("fetch", 2, cron: "0 10 * * *"), () => {
     script("fetch", code: 1)
     go_down_for(90m)
     go_down_for(11m)
-    (_, crash) = sim.pause_at_file_operation(
-      operation,
-      1m,
-      () => run_command("once"),
-      runner => if is_power_cut { power_loss() } else { sim.kill(runner) },
-    )
-
-    if operation == 200 { expect crash is none }  // So no point was left out.
+    crash_once_at_each_file_operation()
     attempt = if outcomes("fetch") == ["unknown"] { 3 } else { 2 }
     for pause in [5m, 6m] {
       go_down_for(pause)
@@ -2006,17 +2001,9 @@ test "a stop just after a job is added leaves its past time overdue, whatever is
 
 test "a kill or a power cut at any point of adding a job doesn't lose its past time" {
   set_time_limit(120s)
-  (operation, is_power_cut) = (each(1..=200), each(false, true))
   with_jobs(job("sync", repeat: "safe") + previous, () => {
     script("sync")
-    (_, crash) = sim.pause_at_file_operation(
-      operation,
-      1m,
-      () => run_command("once"),
-      runner => if is_power_cut { power_loss() } else { sim.kill(runner) },
-    )
-
-    if operation == 200 { expect crash is none }  // So no point was left out.
+    crash_once_at_each_file_operation()
     was_added = io.exists(journal_file) and output_of("status").contains("sync")
     move_clock(1h)
     run_once()
@@ -2031,11 +2018,7 @@ test "whatever fails as jobs are added, each has just one past time, and it's ac
   with_jobs(job("bill", cron) + previous + job("sync", cron, repeat: "safe") + previous, () => {
     Exec.register("/bin/sh", Script { steps: [:sleep(1s)] })
     _ = simulate(() => run_command("once"))
-
-    // Twice, since a simulation may cut the power again after the first.
-    move_clock(at("23:00") - Clock.now())
-    _ = run_command("once")
-    run_once()
+    finish_the_day()
 
     // A run can fail here because the simulation also breaks child processes.
     expect listed_history().map(row => (row.job, row.first)) == [("bill", 8), ("sync", 8)]
@@ -2286,7 +2269,7 @@ fn write_saved_failure(failed_at: Str, next_attempt: Str) {
     `{"scheduled":{"from":"2016-01-01T00:00:00Z",` + leap_monday + `}}`,
     `{"started":{` + due + `,"repeat":"safe"}}`,
     `{"retrying":{` + due + `,"detail":"exit code 1","next_attempt":"` + next_attempt + `"}}`,
-  ].map(event => old_line("fetch", event, failed_at))
+  ].map(event => journal_line("fetch", event, failed_at))
   write_file(journal_file, lines.join(""))
 }
 
