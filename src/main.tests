@@ -1,5 +1,4 @@
 // These tests run the real main on a simulated machine, which starts on 2027-03-01 at 09:00 UTC.
-import crc
 import exec { Script }
 import file_details
 import io
@@ -12,41 +11,29 @@ import server/scenarios {
   CommandResult, HostProcess, check_concurrent, move_clock, power_loss, read_file, read_file_bytes,
   remove_file, run_command, set_disk_fault, start_command, wait, write_file,
 }
-
+import ./model { Behavior, Declaration, ModelJob }
+import ./resolution { Verdict }
+import ./samples { at }
+import ./end_to_end/helpers/crashes {
+  Stop, crash_during, crash_once_at_each_file_operation, finish_the_day, resolve_bill,
+}
+import ./end_to_end/helpers/declarations { job, new_year, previous, retried_job }
+import ./end_to_end/helpers/journals {
+  journal_line, old_intent, old_journal, saved_journal, two_missed_years,
+}
+import ./end_to_end/helpers/machine {
+  go_down_for, jobs_file, journal_file, leave_room_for, report_commands, run_once, script,
+  state_folder, stop,
+}
 import ./end_to_end/helpers/observed {
   Listed, details, due_at, echoed, expect_unknown_matches, hour_of, hours_started, launches,
   listed_history, outcomes, output_of, starts,
 }
-import ./model { Behavior, Declaration, ModelJob }
-import ./resolution { Verdict }
-import ./samples { at }
 
 with scenarios
 
-const jobs_file = "/home/ann/.config/catchup/jobs.conf"
-const state_folder: Path = "/home/ann/.local/state/catchup"
-const journal_file = "/home/ann/.local/state/catchup/journal"
-
-// Declares a job whose command is its name.
-fn job(
-  name: Str,
-  cron: Str = "@hourly",
-  missed: Str = "all",
-  max_late: Str = "forever",
-  repeat: Str = "unsafe",
-) -> Text {
-  """
-    [{name}]
-    command = {name}
-    calendar = {cron}
-    missed = {missed}
-    max_late = {max_late}
-    repeat = {repeat}
-
-    """
-}
-
-fn with_jobs(declared: Str, scene: fn()) {
+// Runs a scene on a new machine, whose jobs file has this text.
+pub fn with_jobs(declared: Str, scene: fn()) {
   scenarios.run(
     main,
     autostart: false,
@@ -75,41 +62,6 @@ test "a jobs file that's wrong or missing exits with 2" {
     expect run_command("check --jobs absent")
       == CommandResult { exit_code: 2, stderr: "catchup: absent: no such file or folder\n" }
   })
-}
-
-// Makes the command `name` take this long, and exit with this code.
-fn script(name: Str, takes: Duration = 1s, code: Int = 0) {
-  Exec.register("/bin/sh", Script { steps: [:sleep(takes)], code }, [name])
-}
-
-fn run_once() { expect run_command("once").exit_code == 0 }
-
-// Lets the runner see its jobs for the first time, and then leaves the machine off for a while.
-fn go_down_for(downtime: Duration) {
-  run_once()
-  move_clock(downtime)
-}
-
-// Runs `once`, and kills it or cuts the power. The test is run again for each file operation.
-fn crash_once_at_each_file_operation() {
-  (operation, is_power_cut) = (each(1..=200), each(false, true))
-  (_, crash) = sim.pause_at_file_operation(
-    operation,
-    1m,
-    () => run_command("once"),
-    runner => if is_power_cut { power_loss() } else { sim.kill(runner) },
-  )
-
-  if operation == 200 { expect crash is none }  // So no point was left out.
-}
-
-// Lets a runner deal with whatever a simulation left, late on the first day.
-fn finish_the_day() {
-  move_clock(at("23:00") - Clock.now())
-
-  // Twice, since a simulation may cut the power again after the first.
-  _ = run_command("once")
-  run_once()
 }
 
 test "after downtime, each job catches up as it declares" {
@@ -214,16 +166,6 @@ test "history accounts for every due time" {
   })
 }
 
-// Cuts the power while each job's 10:00 run is going.
-fn crash_during(names: [Str]) {
-  for name in names { script(name, takes: 1m) }
-  go_down_for(90m)
-  _ = start_command("once")
-  wait(10s)
-  expect output_of("unknown") == "" and output_of("history").count(" running ") == names.size
-  power_loss()
-}
-
 test "after a crash, a safe run is retried and an unsafe one is listed" {
   with_jobs(job("sync", repeat: "safe") + job("bill"), () => {
     crash_during(["sync", "bill"])
@@ -287,8 +229,6 @@ test "a safe run that may not have started is retried, after a pause or by the n
     expect outcomes("sync") == ["completed", "completed"]
   })
 }
-
-const resolve_bill = "resolve bill 2027-03-01T10:00:00Z"
 
 test "an unknown run is resolved once, whether or not a runner has seen the crash" {
   has_restarted = each(false, true)
@@ -670,10 +610,6 @@ test "a damaged journal stops every command that reads it, and nothing starts" {
   })
 }
 
-fn saved_journal() -> List<u8> {
-  read_file_bytes(journal_file) else panic("there's no journal")
-}
-
 // The command has to exit with 1, give the way out, start nothing and leave the journal as it is.
 fn expect_refusal(command: Str) {
   (found, started) = (read_file_bytes(journal_file), starts())
@@ -696,22 +632,6 @@ test "zeros over the journal's last lines don't get its runs repeated" {
     expect_refusal("history")
   })
 }
-
-// An earlier version left this journal and no other file. It has two missed times.
-const old_journal = [
-  `820370d3 {"at":"1970-01-01T00:00:00Z","job":"diary","event":{"scheduled":`,
-  `{"from":"2019-06-01T00:00:00Z","calendar":{"cron":"0 0 1 1 *","zone":"UTC"}}}}`,
-  "\n",
-  `30cacf65 {"at":"1970-01-01T00:00:00Z","job":"diary","event":{"scheduled":`,
-  `{"from":"2021-06-01T00:00:00Z"}}}`,
-  "\n",
-].join("")
-
-const old_intent = [
-  `e5aa3dad {"at":"1970-01-01T00:00:00Z","job":"diary","event":{"started":`,
-  `{"due":"2020-01-01T00:00:00Z","repeat":"unsafe"}}}`,
-  "\n",
-].join("")
 
 test "an old journal with a torn intent opens, and is protected from then on" {
   with_jobs(job("diary", new_year), () => {
@@ -951,14 +871,6 @@ test "a suspended report doesn't mix a line that was taken back with later ones"
   })
 }
 
-// The simulated machine reports a limit of 8,192 open files. It doesn't enforce that, so
-// test/open_files.py tries real limits.
-fn leave_room_for(commands: Int) {
-  scenarios.main_host().edit_disk(
-    disk => for number in 0..8184 - 3 * commands { disk.files["/proc/self/fd/{number}"] = [] }
-  )
-}
-
 test "a run with no room waits as overdue, and its rules apply when its turn comes" {
   declared = job("slow", "0 10 * * *")
     + job("soon", "0 10 * * *", max_late: "1h")
@@ -1011,18 +923,6 @@ test "with no room for one run, the runner exits with 1 and uses up no due time"
     expect result.exit_code == 1 and result.stderr.contains("limit on open files")
     expect starts() == "" and listed_history().is_empty()
   })
-}
-
-// Declares a safe job that has retries.
-fn retried_job(
-  name: Str,
-  retries: Int,
-  delay: Str = "10m",
-  cron: Str = "@hourly",
-  missed: Str = "all",
-  max_late: Str = "forever",
-) -> Text {
-  job(name, cron, missed, max_late, "safe") + "retries = {retries}\nretry_delay = {delay}\n"
 }
 
 test "a runner retries on time until the retries are used up, and other jobs carry on" {
@@ -1222,18 +1122,6 @@ test "status shows a retry and its time, and failing lists the job until it comp
   })
 }
 
-fn journal_line(name: Str, event: Str, saved_at: Str = "1970-01-01T00:00:00Z") -> Text {
-  body = `{"at":"` + saved_at + `","job":"` + name + `","event":` + event + `}`
-  "{Int(crc.crc32(0, body)).hex(8)} {body}\n"
-}
-
-// The job has missed the first days of 2020 and 2021.
-fn two_missed_years(name: Str) -> Text {
-  yearly = `"calendar":{"cron":"0 0 1 1 *","zone":"UTC"}`
-  journal_line(name, `{"scheduled":{"from":"2019-06-01T00:00:00Z",` + yearly + `}}`)
-    + journal_line(name, `{"scheduled":{"from":"2021-06-01T00:00:00Z"}}`)
-}
-
 test "once the network is back, a failed fetch is retried and its later times follow" {
   declared = retried_job("fetch", 2, "1s", new_year)
     + job("nap", new_year, missed: "latest")
@@ -1300,9 +1188,6 @@ test "retries on an unsafe job exit with 2" {
     }
   })
 }
-
-const previous = "first_due = previous\n"
-const new_year = "0 0 1 1 *"
 
 test "an added job runs its most recent time at once, and its later times as before" {
   with_jobs(job("report", new_year, missed: each("all", "latest")) + previous, () => {
@@ -1461,16 +1346,6 @@ test "a wrong first_due exits with 2" {
 }
 
 type Name = bill | sync
-
-type Stop = sigterm | sigkill | power_cut
-
-fn Stop.apply(self, runner: HostProcess) {
-  match self {
-    :sigterm => runner.signal(:term)
-    :sigkill => runner.signal(:kill)
-    :power_cut => power_loss()
-  }
-}
 
 type Step =
   | start_runner
@@ -1845,12 +1720,6 @@ fn expect_accounted_once(name: Str, rows: [Listed]) {
   expect next_hour == 15 and started.all(hour => 10 <= hour <= 14)
 }
 
-// A fault may already have ended the runner.
-fn stop(runner: HostProcess) {
-  runner.signal(:term)
-  expect runner.wait_for_exit(1h) is not none
-}
-
 test "whatever fails, a runner that keeps going accounts for each due time once" {
   set_time_limit(300s)
   with_jobs(jobs_for_faults(), () => {
@@ -2211,8 +2080,6 @@ test "a mistyped state folder doesn't look healthy" {
     expect result.exit_code == 1 and result.stdout == "" and result.stderr.contains("typo")
   })
 }
-
-const report_commands: List<Text> = ["status", "history", "history bill", "unknown", "failing"]
 
 test "no report answers for a folder that no runner has opened, whatever else was tried on it" {
   folder = each("typo", "deep/typo", "empty", "papers", "dangling")
