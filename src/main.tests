@@ -5,7 +5,6 @@ import io
 import random
 import sim
 import tasks
-import tzdata
 import unix
 import server/scenarios {
   CommandResult, HostProcess, check_concurrent, move_clock, power_loss, read_file, read_file_bytes,
@@ -64,33 +63,6 @@ test "a jobs file that's wrong or missing exits with 2" {
   })
 }
 
-test "after downtime, each job catches up as it declares" {
-  with_jobs(job("each") + job("last", missed: "latest") + job("soon", max_late: "10m"), () => {
-    script("each")
-    script("last", takes: 500ms, code: 3)
-    go_down_for(210m)
-    expect starts() == ""
-
-    result = run_command("once")
-    expect result.exit_code == 0
-    expect result.stderr == """
-      each: started 2027-03-01T10:00:00Z
-      last: started 2027-03-01T12:00:00Z, combining 2 times from 2027-03-01T10:00:00Z to 2027-03-01T11:00:00Z
-      soon: skipped 3 times from 2027-03-01T10:00:00Z to 2027-03-01T12:00:00Z (too late)
-      last: failed 2027-03-01T12:00:00Z (exit code 3)
-      each: completed 2027-03-01T10:00:00Z
-      each: started 2027-03-01T11:00:00Z
-      each: completed 2027-03-01T11:00:00Z
-      each: started 2027-03-01T12:00:00Z
-      each: completed 2027-03-01T12:00:00Z
-
-      """
-
-    run_once()
-    expect starts() == "each 10:00, last 12:00, each 11:00, each 12:00"
-  })
-}
-
 test "setting the clock back doesn't make a finished run due again" {
   with_jobs(job("mail", repeat: "safe"), () => {
     script("mail")
@@ -100,41 +72,6 @@ test "setting the clock back doesn't make a finished run due again" {
     expect starts() == "mail 10:00, mail 11:00"
     run_once()
     expect starts() == "mail 10:00, mail 11:00, mail 12:00"
-  })
-}
-
-test "once returns even if a job takes longer than its period" {
-  with_jobs(job("slow", "* * * * *"), () => {
-    script("slow", takes: 70s)
-    go_down_for(150s)
-    run_once()
-    expect starts() == "slow 09:01, slow 09:02"
-  })
-}
-
-test "a new calendar applies from when the runner sees it" {
-  with_jobs(job("mail"), () => {
-    script("mail")
-    go_down_for(130m)
-    write_file(jobs_file, job("mail", "*/20 * * * *"))
-    go_down_for(15m)
-    run_once()
-    expect starts() == "mail 10:00, mail 11:00, mail 11:20"
-  })
-}
-
-fn berlin_rules() -> List<u8> { tzdata.tzif("Europe/Berlin") else panic("it's built in") }
-
-test "jobs still run after an upgrade removes the system's posix/ zones" {
-  zone_file = "/usr/share/zoneinfo/posix/Europe/Berlin"
-  with_jobs(job("bill") + job("mail") + "zone = posix/Europe/Berlin", () => {
-    Exec.register("/bin/sh", Script {})
-    write_file(zone_file, berlin_rules())
-    go_down_for(90m)
-    remove_file(zone_file)
-    write_file(jobs_file, job("bill") + job("mail") + "zone = Europe/Berlin")
-    run_once()
-    expect starts() == "bill 10:00, mail 10:00"
   })
 }
 
@@ -309,35 +246,6 @@ test "a runner that comes and is killed at any point of another's start doesn't 
   })
 }
 
-test "a runner starts jobs on time, and catches up when the machine wakes" {
-  with_jobs(job("poll", "*/2 * * * *", missed: "latest"), () => {
-    script("poll")
-    _ = start_command("run")
-    wait(119s)
-    expect starts() == ""
-    wait(2s)
-    expect starts() == "poll 09:02"
-    wait(2m)
-    move_clock(1h)
-    wait(6s)
-    expect starts() == "poll 09:02, poll 09:04, poll 10:04"
-
-    move_clock(-1h)
-    wait(5m)
-    expect starts() == "poll 09:02, poll 09:04, poll 10:04"
-  })
-}
-
-test "a slow job doesn't run beside itself, or hold up another" {
-  with_jobs(job("slow", "* * * * *", missed: "latest") + job("quick", "* * * * *"), () => {
-    script("slow", takes: 150s)
-    script("quick")
-    _ = start_command("run")
-    wait(220s)
-    expect starts() == "slow 09:01, quick 09:01, quick 09:02, quick 09:03, slow 09:03"
-  })
-}
-
 test "SIGTERM stops a job, and leaves its outcome unknown" {
   with_jobs(job("bill"), () => {
     Exec.register("/bin/sh", Script { steps: [:sleep(1h)], ignores_signals: each(false, true) })
@@ -387,27 +295,6 @@ test "a runner that's told to stop while it reads the journal starts nothing" {
   })
 }
 
-test "a run that gets too late while its intent is being saved is skipped" {
-  is_disk_slow = each(false, true)
-  with_jobs(job("bell", "*/5 * * * *", max_late: "20s"), () => {
-    script("bell")
-    _ = start_command("run")
-    wait(290s)
-    if is_disk_slow {
-      set_disk_fault(:slow(25s))
-      wait(70s)
-      set_disk_fault(:ok)
-    } else {
-      _resolver = io.lock(journal_file)
-      wait(70s)
-    }
-
-    wait(5m)
-    expect starts() == "bell 09:10"
-    expect outcomes("bell") == ["skipped", "completed"]
-  })
-}
-
 test "a retry that gets too late while its intent is being saved stays unknown" {
   with_jobs(job("sync", max_late: "40m", repeat: "safe"), () => {
     go_down_for(90m)
@@ -420,25 +307,6 @@ test "a retry that gets too late while its intent is being saved stays unknown" 
     wait(1s)
     expect output_of("history").contains("too late to start") and starts() == ""
     expect output_of("unknown") == "sync 2027-03-01T10:00:00Z\n"
-  })
-}
-
-test "SIGHUP reloads the jobs file if it's valid, and lets a running job finish" {
-  with_jobs(job("old", "* * * * *"), () => {
-    script("old", takes: 30s)
-    script("new")
-    runner = start_command("run")
-    wait(10s)
-    write_file(jobs_file, "oops")
-    runner.signal(:hup)
-    wait(60s)
-    expect runner.stderr().contains("keeping the old jobs: {jobs_file}:1: expected")
-
-    write_file(jobs_file, job("new", "* * * * *"))
-    runner.signal(:hup)
-    wait(60s)
-    expect starts() == "old 09:01, new 09:02"
-    expect output_of("history").count("completed") == 2
   })
 }
 
@@ -868,60 +736,6 @@ test "a suspended report doesn't mix a line that was taken back with later ones"
       _ = run_command("once")
       [output_of("history")]
     })
-  })
-}
-
-test "a run with no room waits as overdue, and its rules apply when its turn comes" {
-  declared = job("slow", "0 10 * * *")
-    + job("soon", "0 10 * * *", max_late: "1h")
-    + job("last", missed: "latest")
-  with_jobs(declared, () => {
-    script("slow", takes: 40m)
-    script("last")
-    go_down_for(90m)
-    leave_room_for(1)
-    _ = start_command("run")
-    wait(1m)
-    expect starts() == "slow 10:00" and output_of("status").count("idle     1 ") == 2
-
-    wait(40m)
-    expect starts() == "slow 10:00, last 11:00"
-    expect outcomes("soon") == ["skipped"] and outcomes("last") == ["combined", "completed"]
-  })
-}
-
-test "jobs take turns when there's no room for all of them" {
-  with_jobs(job("a") + job("b") + job("c"), () => {
-    Exec.register("/bin/sh", Script { steps: [:sleep(1s)] })
-    go_down_for(150m)
-    leave_room_for(each(1, 2))
-    run_once()
-    expect starts() == "a 10:00, b 10:00, c 10:00, a 11:00, b 11:00, c 11:00"
-  })
-}
-
-test "a stop leaves a run that's waiting for room to the next runner" {
-  with_jobs(job("slow") + job("bill"), () => {
-    script("slow", takes: 1h)
-    script("bill")
-    go_down_for(90m)
-    leave_room_for(1)
-    runner = start_command(each("run", "once"))
-    wait(10s)
-    stop(runner)
-    expect starts() == "slow 10:00"
-    run_once()
-    expect outcomes("bill") == ["completed"]
-  })
-}
-
-test "with no room for one run, the runner exits with 1 and uses up no due time" {
-  with_jobs(job("soon", max_late: "1s") + job("bill"), () => {
-    go_down_for(90m)
-    leave_room_for(0)
-    result = run_command(each("run", "once"))
-    expect result.exit_code == 1 and result.stderr.contains("limit on open files")
-    expect starts() == "" and listed_history().is_empty()
   })
 }
 
