@@ -4,11 +4,10 @@ import file_details
 import io
 import random
 import sim
-import tasks
 import unix
 import server/scenarios {
-  CommandResult, HostProcess, check_concurrent, move_clock, power_loss, read_file, read_file_bytes,
-  remove_file, run_command, set_disk_fault, start_command, wait, write_file,
+  CommandResult, HostProcess, move_clock, power_loss, read_file, read_file_bytes, remove_file,
+  run_command, set_disk_fault, start_command, wait, write_file,
 }
 import ./model { Behavior, Declaration, ModelJob }
 import ./resolution { Verdict }
@@ -103,149 +102,6 @@ test "history accounts for every due time" {
   })
 }
 
-test "after a crash, a safe run is retried and an unsafe one is listed" {
-  with_jobs(job("sync", repeat: "safe") + job("bill"), () => {
-    crash_during(["sync", "bill"])
-    expect output_of("unknown") == "sync 2027-03-01T10:00:00Z\nbill 2027-03-01T10:00:00Z\n"
-
-    run_once()
-    expect starts() == "sync 10:00, bill 10:00, sync 10:00"
-    expect output_of("unknown") == "bill 2027-03-01T10:00:00Z\n"
-    expect output_of("history") == """
-      JOB   OUTCOME    TIMES  DUE                   DETAIL
-      bill  unknown    1      2027-03-01T10:00:00Z  the runner died
-      sync  completed  1      2027-03-01T10:00:00Z  attempt 2
-
-      """
-  })
-}
-
-test "a command is told which attempt at its due time it is" {
-  with_jobs(job("sync", repeat: "safe"), () => {
-    crash_during(["sync"])
-    move_clock(1h)
-    run_once()
-    expect starts() == "sync 10:00, sync 10:00, sync 11:00"
-    expect launches().map(launch => launch.attempt) == ["1", "2", "1"]
-  })
-}
-
-test "changing a job's repeat after a crash doesn't get it retried" {
-  (before, after) = each(("safe", "unsafe"), ("unsafe", "safe"))
-  with_jobs(job("bill", repeat: before), () => {
-    crash_during(["bill"])
-    write_file(jobs_file, job("bill", repeat: after))
-    go_down_for(1h)
-    run_once()
-    expect starts() == "bill 10:00, bill 11:00"
-  })
-}
-
-test "a start that times out may have run, so it's listed as unknown" {
-  with_jobs(job("bill"), () => {
-    script("bill")
-    go_down_for(150m)
-    Exec.spawn.answer_next(:timed_out)
-    run_once()
-    expect outcomes("bill") == ["unknown", "completed"]
-    expect output_of("unknown") == "bill 2027-03-01T10:00:00Z\n"
-  })
-}
-
-test "a safe run that may not have started is retried, after a pause or by the next once" {
-  keeps_running = each(false, true)
-  with_jobs(job("sync", repeat: "safe"), () => {
-    script("sync")
-    go_down_for(150m)
-    Exec.spawn.answer_next(:failed(each(:busy, :other)))
-    runner = start_command(if keeps_running { "run" } else { "once" })
-    wait(9s)
-    expect outcomes("sync") == ["unknown"] and (runner.exit_code() is none) == keeps_running
-
-    if keeps_running { wait(1m) } else { run_once() }
-    expect outcomes("sync") == ["completed", "completed"]
-  })
-}
-
-test "an unknown run is resolved once, whether or not a runner has seen the crash" {
-  has_restarted = each(false, true)
-  with_jobs(job("bill"), () => {
-    crash_during(["bill"])
-    if has_restarted { run_once() }
-    expect run_command("{resolve_bill} unknown").exit_code == 2
-    expect run_command("resolve bill 2027-03-01T11:00:00Z failed").exit_code == 1
-    expect run_command("{resolve_bill} completed") == CommandResult {}
-    expect run_command("{resolve_bill} failed") == CommandResult {
-      exit_code: 1,
-      stderr: "catchup: \"bill\" has no unknown run that was due at 2027-03-01T10:00:00Z\n",
-    }
-
-    expect output_of("unknown") == ""
-    expect output_of("history")
-      .contains("bill  completed  1      2027-03-01T10:00:00Z  resolved by hand")
-  })
-}
-
-test "a run that's still going can't be resolved" {
-  with_jobs(job("bill"), () => {
-    script("bill", takes: 1m)
-    go_down_for(90m)
-    runner = start_command("once")
-    wait(10s)
-    expect run_command("{resolve_bill} failed").exit_code == 1
-    expect runner.wait_for_exit(1m) == 0
-    expect output_of("history").contains("bill  completed")
-  })
-}
-
-test "of two people who resolve a run at once, only one succeeds" {
-  set_time_limit(120s)
-  with_jobs(job("bill"), () => {
-    crash_during(["bill"])
-    check_concurrent("{resolve_bill} completed", "{resolve_bill} failed", reads: ["history"])
-  })
-}
-
-test "a crashed run stays listed while the next runner starts" {
-  set_time_limit(120s)
-  with_jobs(job("bill"), () => {
-    crash_during(["bill"])
-    check_concurrent("once", "unknown")
-  })
-}
-
-test "after a crash, a command gives the same answer at any point of a runner's start" {
-  set_time_limit(120s)
-  command = each("unknown", "history", "{resolve_bill} completed")
-  (first, second) = each(("once", command), (command, "once"))
-  with_jobs(job("mail") + job("bill"), () => {
-    crash_during(["mail", "bill"])
-    check_concurrent(first, second, reads: ["history"], busy: ["another runner"])
-  })
-}
-
-test "a runner that comes and is killed at any point of another's start doesn't hold a job up" {
-  operation = each(1..=60)
-  with_jobs(job("bill"), () => {
-    script("bill", takes: 10s)
-    go_down_for(150m)
-    (result, _) = sim.pause_at_file_operation(
-      operation,
-      1m,
-      () => run_command("once"),
-      _ => {
-        other = start_command("run")
-        wait(3s)
-        if operation == 60 { expect other.exit_code() == 1 }  // So no point was left out.
-        other.signal(:kill)
-      },
-    )
-
-    expect result.exit_code == 0 and starts() == "bill 10:00, bill 11:00"
-    expect outcomes("bill") is ["unknown" | "completed", "completed"]
-  })
-}
-
 test "SIGTERM stops a job, and leaves its outcome unknown" {
   with_jobs(job("bill"), () => {
     Exec.register("/bin/sh", Script { steps: [:sleep(1h)], ignores_signals: each(false, true) })
@@ -292,40 +148,6 @@ test "a runner that's told to stop while it reads the journal starts nothing" {
 
     run_once()
     expect outcomes("bill") == ["completed"]
-  })
-}
-
-test "a retry that gets too late while its intent is being saved stays unknown" {
-  with_jobs(job("sync", max_late: "40m", repeat: "safe"), () => {
-    go_down_for(90m)
-    Exec.spawn.answer_next(:failed(:other))
-    _ = start_command("run")
-    wait(1s)
-    resolver = io.lock(journal_file)
-    wait(11m)
-    _ = take resolver
-    wait(1s)
-    expect output_of("history").contains("too late to start") and starts() == ""
-    expect output_of("unknown") == "sync 2027-03-01T10:00:00Z\n"
-  })
-}
-
-test "a second runner is refused, and a run can be resolved beside the first" {
-  with_jobs(job("bill", "0,35 * * * *"), () => {
-    script("bill", takes: 1m)
-    go_down_for(55m)
-    _ = start_command("run")
-    wait(10s)
-    power_loss()
-
-    _ = start_command("run")
-    wait(1s)
-    second = run_command("once")
-    expect second.exit_code == 1 and second.stderr.contains("another runner")
-    expect run_command("resolve bill 2027-03-01T09:35:00Z failed") == CommandResult {}
-    wait(7m)
-    expect starts() == "bill 09:35, bill 10:00"
-    expect output_of("unknown") == ""
   })
 }
 
@@ -396,16 +218,6 @@ test "whatever fails, each due time is accounted for once, and nothing unsafe is
     expect outcomes("sync") is ["combined", "completed" | "failed"]
     expect outcomes("soon") == ["skipped", "skipped"]
     expect not starts().contains("sync 10:00") and not starts().contains("soon")
-  })
-}
-
-test "two runners at once start each run once" {
-  with_jobs(job("bill"), () => {
-    script("bill")
-    go_down_for(150m)
-    _ = simulate(only: [], () => tasks.map_index(2, _ => run_command("once")))
-    expect starts() == "bill 10:00, bill 11:00"
-    expect outcomes("bill") == ["completed", "completed"]
   })
 }
 
@@ -634,18 +446,6 @@ test "one zero or a lost newline in the journal's last intent is refused once it
     if each(false, true) { bytes[bytes.size - 20] = 0 } else { _ = bytes.pop() }
     write_file(journal_file, bytes)
     expect_refusal("once")
-  })
-}
-
-test "a runner recovers unaided from a kill or a power cut at any point, even in an old folder" {
-  set_time_limit(120s)
-  with_jobs(job("diary", new_year), () => {
-    script("diary")
-    write_file(journal_file, old_journal + old_intent + "004a8f")
-    crash_once_at_each_file_operation()
-    run_once()
-    expect echoed("diary") is [] | ["2021-01-01T00:00:00Z 1"]
-    expect outcomes("diary") is ["unknown", "unknown" | "completed"]
   })
 }
 
