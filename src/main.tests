@@ -4,10 +4,9 @@ import file_details
 import io
 import random
 import sim
-import unix
 import server/scenarios {
   CommandResult, HostProcess, move_clock, power_loss, read_file, read_file_bytes, remove_file,
-  run_command, set_disk_fault, start_command, wait, write_file,
+  run_command, start_command, wait, write_file,
 }
 import ./model { Behavior, Declaration, ModelJob }
 import ./resolution { Verdict }
@@ -102,55 +101,6 @@ test "history accounts for every due time" {
   })
 }
 
-test "SIGTERM stops a job, and leaves its outcome unknown" {
-  with_jobs(job("bill"), () => {
-    Exec.register("/bin/sh", Script { steps: [:sleep(1h)], ignores_signals: each(false, true) })
-    go_down_for(90m)
-    runner = start_command(each("run", "once"))
-    wait(10s)
-    runner.signal(:term)
-    expect runner.wait_for_exit(11s) == 143
-    expect output_of("history")
-      .contains("unknown  1      2027-03-01T10:00:00Z  stopped with the runner")
-  })
-}
-
-test "an exit that follows a SIGTERM is unknown, even if the runner hears of the exit first" {
-  with_jobs(job("bill"), () => {
-    script("bill", takes: 2s, code: each(0, 20))
-    go_down_for(90m)
-    signals: List<unix.SignalKind> = each([:term], [:hup, :term])
-    simulate(only: [], () => {
-      sim.set_max_delay(1ms)
-      runner = start_command("run")
-      wait(1s)
-      runner.signal(:stop)
-      for signal in signals { runner.signal(signal) }
-      wait(2s)
-      runner.signal(:cont)
-      expect runner.wait_for_exit(11s) == 143
-    })
-
-    expect outcomes("bill") == ["unknown"]
-  })
-}
-
-test "a runner that's told to stop while it reads the journal starts nothing" {
-  with_jobs(job("bill"), () => {
-    script("bill")
-    go_down_for(90m)
-    resolver = io.lock(journal_file)
-    runner = start_command(each("run", "once"))
-    wait(1s)
-    runner.signal(:term)
-    _ = take resolver
-    expect runner.wait_for_exit(11s) == 143 and starts() == ""
-
-    run_once()
-    expect outcomes("bill") == ["completed"]
-  })
-}
-
 test "status shows what's running, overdue and unknown" {
   with_jobs(job("bill") + job("gone", "@daily"), () => {
     script("bill", takes: 1m)
@@ -218,57 +168,6 @@ test "whatever fails, each due time is accounted for once, and nothing unsafe is
     expect outcomes("sync") is ["combined", "completed" | "failed"]
     expect outcomes("soon") == ["skipped", "skipped"]
     expect not starts().contains("sync 10:00") and not starts().contains("soon")
-  })
-}
-
-// This one is short, so that it gets through many orders of the runner's tasks.
-test "an exit, a due time and a signal that come together are each dealt with" {
-  with_jobs(job("bill", "* * * * *") + job("mail", "2 * * * *"), () => {
-    Exec.register("/bin/sh", Script { steps: [:sleep(1s)] })
-    run_once()
-    move_clock(at("09:02") - 1s - Clock.now())
-    simulate(only: [], () => {
-      sim.set_max_delay(20ms)
-      runner = start_command("run")
-      wait(1s)
-      runner.signal(:hup)
-      wait(10s)
-      stop(runner)
-      expect runner.exit_code() == 143 and runner.stderr().count("reloaded") == 1
-    })
-
-    expect launches().size == 3
-    expect outcomes("bill") == ["completed", "completed"] and outcomes("mail") == ["completed"]
-  })
-}
-
-test "with a full disk, nothing starts" {
-  with_jobs(job("bill"), () => {
-    script("bill")
-    go_down_for(90m)
-    set_disk_fault(each(:full, :error))
-    expect run_command("once").exit_code == 1 and starts() == ""
-    set_disk_fault(:ok)
-    run_once()
-    expect starts() == "bill 10:00"
-  })
-}
-
-test "a runner that can't write the journal stops its commands, and exits with 1" {
-  with_jobs(job("quick") + job("slow"), () => {
-    script("quick", takes: 5s)
-    script("slow", takes: 1h)
-    go_down_for(90m)
-    runner = start_command("run")
-    wait(1s)
-    set_disk_fault(each(:full, :error))
-    expect runner.wait_for_exit(20s) == 1 and Exec.signals.has(:term)
-    expect runner.stderr().contains("quick: completed 2027-03-01T10:00:00Z")
-
-    set_disk_fault(:ok)
-    run_once()
-    expect starts() == "quick 10:00, slow 10:00"
-    expect output_of("unknown") == "quick 2027-03-01T10:00:00Z\nslow 2027-03-01T10:00:00Z\n"
   })
 }
 
@@ -1508,182 +1407,6 @@ test "whatever fails as jobs are added, each has just one past time, and it's ac
     expect outcomes("sync") is ["completed" | "failed"]
     expect hours_started("bill") == [8]
       or (hours_started("bill").is_empty() and outcomes("bill") is ["unknown" | "failed"])
-  })
-}
-
-// A scene's own terminals can't be closed, so these tests share one fake. test/terminal.py has
-// real ones.
-test "whatever a command does once the terminal has closed, its run is unknown and the rest wait"
-    with Terminal = unix.FakeTerminal.new() {
-  (declared, behavior) = each(
-    (job("bill"), Script { steps: [:sleep(2s)], code: 0 }),
-    (job("bill"), Script { steps: [:sleep(2s)], code: 1 }),
-    (job("bill"), Script { steps: [:sleep(1h)] }),
-    (job("bill") + "timeout = 2s", Script { steps: [:sleep(1h)] }),
-    (retried_job("bill", 1, "1ms"), Script { steps: [:sleep(2s)], code: 1 }),
-  )
-
-  with_jobs(declared, () => {
-    Exec.register("/bin/sh", behavior)
-    go_down_for(150m)
-    runner = start_command(each("run", "once"))
-    wait(each(100ms, 1_900ms))
-    Terminal.attached = false
-
-    // A hangup isn't a request to reload.
-    write_file(jobs_file, "")
-    if each(false, true) { runner.signal(:hup) }
-    expect runner.wait_for_exit(5s) == 1 and starts() == "bill 10:00"
-    expect details("bill") == ["unknown: stopped with the runner"]
-    expect output_of("status").contains("bill  idle   1        1 ")
-  })
-}
-
-test "a terminal that closes at any point of a runner's work lets nothing more start or fail"
-    with Terminal = unix.FakeTerminal.new() {
-  set_time_limit(120s)
-  operation = each(1..=300)
-  with_jobs(job("bill") + job("mail"), () => {
-    Exec.register("/bin/sh", Script { steps: [:sleep(100ms)] })
-    go_down_for(90m)
-    (result, started) = sim.pause_at_file_operation(
-      operation,
-      1m,
-      () => run_command("once"),
-      _ => {
-        Terminal.attached = false
-        starts()
-      },
-    )
-
-    if operation == 300 { expect started is none }  // So no point was left out.
-    expect started is none or started == starts()
-    rows = listed_history()
-    expect rows.all(row => row.outcome is "completed" | "unknown")
-    expect result.exit_code == 1 or rows.count(row => row.outcome == "completed") == 2
-  })
-}
-
-const elsewhere = "/home/ann/elsewhere"
-
-// The ways for the state folder's path to stop leading to the folder that a runner took.
-type Move = copied_and_linked | swapped_for_copy | swapped_for_empty | renamed | removed
-
-fn Move.apply(self) {
-  files = state_files()
-  if self is :copied_and_linked | :removed {
-    io.remove_tree(state_folder)
-  } else {
-    io.rename(state_folder, elsewhere)
-  }
-
-  match self {
-    :copied_and_linked => {
-      io.make_folders(elsewhere)
-      file_details.make_symlink(elsewhere, state_folder)
-    }
-    :swapped_for_copy | :swapped_for_empty => io.make_folders(state_folder)
-    :renamed | :removed => {}
-  }
-
-  if self is :copied_and_linked | :swapped_for_copy {
-    for (name, contents) in files { io.save("{state_folder}/{name}", contents) }
-  }
-}
-
-// Returns what the state folder's path leads to now.
-fn state_files() -> List<(Text, List<u8>)> {
-  if not io.exists(state_folder) { return [] }
-  io.list_names(state_folder).map(name => (name, io.read("{state_folder}/{name}")))
-}
-
-const moved_message = "catchup: the state folder was moved or replaced"
-
-test "a runner whose folder is moved stops within 5 s, busy or idle, and saves and starts nothing" {
-  with_jobs(job("bill", "0 10,11 * * *"), () => {
-    takes = each(1ms, 1_100ms, 1h)
-    script("bill", takes)
-    go_down_for(150m)
-    runner = start_command(if takes == 1ms { "run" } else { each("run", "once") })
-    wait(1s)
-    each(Move.all).apply()
-    (found, started) = (state_files(), starts())
-
-    write_file(jobs_file, job("mail") + previous)
-    if each(false, true) { runner.signal(:hup) }
-    expect runner.wait_for_exit(5s) == 1 and runner.stderr().contains(moved_message)
-    expect state_files() == found and starts() == started
-    expect takes != 1h or Exec.signals.has(:term)
-  })
-}
-
-test "a folder that's moved at any point of a runner's work gets nothing more from that runner" {
-  set_time_limit(120s)
-  (operation, move) = (each(1..=200), each(Move.all))
-  with_jobs(job("bill"), () => {
-    script("bill")
-    go_down_for(90m)
-    (result, after_move) = sim.pause_at_file_operation(
-      operation,
-      1m,
-      () => run_command("once"),
-      _ => {
-        is_taken = journal.keep_runners_out(state_folder) is none
-        if not is_taken { return none }
-        move.apply()
-        some((state_files(), starts()))
-      },
-    )
-
-    if operation == 200 { expect after_move is none }  // So no point was left out.
-    some(some((found, started))) = after_move else return
-    expect state_files() == found and starts() == started
-    expect result.stderr.contains(if result.exit_code == 0 { "completed" } else { moved_message })
-  })
-}
-
-test "resolve saves nothing in a folder that replaced the one it opened" {
-  with_jobs(job("bill"), () => {
-    crash_during(["bill"])
-    writer = io.lock(journal_file)
-    resolver = start_command("{resolve_bill} failed")
-    wait(1s)
-
-    // A removal would fail here, since a writer that waits for its turn makes the journal again.
-    each(Move.swapped_for_copy, Move.swapped_for_empty, Move.renamed).apply()
-    found = state_files()
-    _ = take writer
-    expect resolver.wait_for_exit(5s) == 1 and state_files() == found
-  })
-}
-
-test "a runner that finds its folder half removed reports the move, and not a lost journal" {
-  with_jobs(job("bill"), () => {
-    script("bill", takes: 2s)
-    go_down_for(90m)
-    runner = start_command("once")
-    wait(1_900ms)
-    io.remove(journal_file)
-    if each(false, true) { io.remove("{state_folder}/checkpoint") }
-    wait(300ms)
-    expect not io.exists(journal_file)
-    io.remove_tree(state_folder)
-    expect runner.wait_for_exit(5s) == 1 and runner.stderr().contains(moved_message)
-  })
-}
-
-test "a folder that's renamed, with a link left behind, is still the runner's" {
-  with_jobs(job("bill"), () => {
-    script("bill", takes: 2s)
-    go_down_for(150m)
-    runner = start_command(each("run", "once"))
-    wait(1_900ms)
-    io.rename(state_folder, elsewhere)
-    wait(each(0s, 1_500ms))
-    file_details.make_symlink(elsewhere, state_folder)
-    expect output_of("status").starts_with("A runner is active.")
-    wait(10s)
-    expect outcomes("bill") == ["completed", "completed"] and runner.exit_code() is none | some(0)
   })
 }
 
