@@ -1,10 +1,11 @@
 // Which due times a runner starts, and when.
 import io
-import server/scenarios { move_clock, run_command, set_disk_fault, start_command, wait }
+import server/scenarios { move_clock, run_command, set_disk_fault, start_command, wait, write_file }
 import /src/main { with_jobs }
-import ./helpers/declarations { job }
+import ./helpers/declarations { job, leap_monday }
+import ./helpers/journals { two_missed_years }
 import ./helpers/machine { go_down_for, journal_file, run_once, script }
-import ./helpers/observed { outcomes, starts }
+import ./helpers/observed { echoed, launches, outcomes, output_of, starts }
 
 with scenarios
 
@@ -32,6 +33,33 @@ test "after downtime, each job catches up as it declares" {
 
     run_once()
     expect starts() == "each 10:00, last 12:00, each 11:00, each 12:00"
+  })
+}
+
+test "years of missed times are skipped, combined or run, even though the calendars have changed" {
+  late = job("late", leap_monday, max_late: "1d")
+  slow = job("slow", leap_monday, missed: "latest") + "zone = Asia/Tokyo\ntimeout = 2s\n"
+  with_jobs(late + slow, () => {
+    script("slow", takes: 30s)
+    write_file(journal_file, ["gone", "late", "slow"].map(name => two_missed_years(name)).join(""))
+    result = run_command("once")
+    expect result.exit_code == 0 and result.stderr.contains("timed out")
+    expect launches().size == 1 and echoed("slow") == ["2021-01-01T00:00:00Z 1"]
+
+    expect output_of("history") == """
+      JOB   OUTCOME   TIMES  DUE                                         DETAIL
+      gone  skipped   2      2020-01-01T00:00:00Z..2021-01-01T00:00:00Z  the job was removed
+      late  skipped   2      2020-01-01T00:00:00Z..2021-01-01T00:00:00Z  too late
+      slow  combined  1      2020-01-01T00:00:00Z                        into 2021-01-01T00:00:00Z
+      slow  failed    1      2021-01-01T00:00:00Z                        timed out
+
+      """
+    expect output_of("check") == """
+      JOB   NEXT DUE
+      late  2044-02-29T00:00:00Z
+      slow  2044-02-28T15:00:00Z
+
+      """
   })
 }
 

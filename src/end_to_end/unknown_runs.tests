@@ -4,8 +4,8 @@ import io
 import server/scenarios { CommandResult, move_clock, run_command, start_command, wait, write_file }
 import /src/main { with_jobs }
 import ./helpers/crashes { crash_during, crash_once_at_each_file_operation, resolve_bill }
-import ./helpers/declarations { job, new_year }
-import ./helpers/journals { old_intent, old_journal }
+import ./helpers/declarations { job, leap_monday, new_year }
+import ./helpers/journals { journal_line, old_intent, old_journal, two_missed_years }
 import ./helpers/machine { go_down_for, jobs_file, journal_file, run_once, script }
 import ./helpers/observed { echoed, launches, outcomes, output_of, starts }
 
@@ -118,6 +118,30 @@ test "an unknown run is resolved once, whether or not a runner has seen the cras
     expect output_of("unknown") == ""
     expect output_of("history")
       .contains("bill  completed  1      2027-03-01T10:00:00Z  resolved by hand")
+  })
+}
+
+test "resolving a run settles that job's alone" {
+  with_jobs(job("diary", leap_monday) + job("bill", leap_monday), () => {
+    intent = `{"started":{"due":"2020-01-01T00:00:00Z","repeat":"unsafe"}}`
+    crashes = ["diary", "bill"].map(name => two_missed_years(name) + journal_line(name, intent))
+    write_file(journal_file, crashes.join(""))
+
+    resolve_diary = "resolve diary 2020-01-01T00:00:00Z"
+    wrong = run_command("{resolve_diary} unknown")
+    expect wrong.exit_code == 2 and wrong.stdout == ""
+    expect output_of("{resolve_diary} completed") == ""
+    again = run_command("{resolve_diary} failed")
+    expect again.exit_code == 1 and again.stdout == "" and again.stderr.contains("no unknown run")
+
+    expect output_of("history diary") == """
+      JOB    OUTCOME    TIMES  DUE                   DETAIL
+      diary  completed  1      2020-01-01T00:00:00Z  resolved by hand
+
+      """
+    typo = run_command("history typo")
+    expect typo.exit_code == 1 and typo.stdout == "" and typo.stderr.contains("typo")
+    expect output_of("unknown") == "bill 2020-01-01T00:00:00Z\n"
   })
 }
 

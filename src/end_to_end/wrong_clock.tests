@@ -4,7 +4,7 @@ import io
 import server/scenarios { CommandResult, move_clock, run_command, start_command, wait, write_file }
 import /src/main { with_jobs }
 import ./helpers/crashes { crash_during }
-import ./helpers/declarations { job, retried_job }
+import ./helpers/declarations { job, leap_monday, retried_job }
 import ./helpers/journals { journal_line }
 import ./helpers/machine { go_down_for, jobs_file, journal_file, run_once, script }
 import ./helpers/observed { output_of, starts }
@@ -107,10 +107,10 @@ test "a failure is warned of even if the clock is put right while it waits to be
 
 // The job failed at that moment, and its next time isn't until 2044.
 fn write_saved_failure(failed_at: Str, next_attempt: Str) {
-  leap_monday = `"calendar":{"cron":"0 0 * 2 1#5","zone":"UTC"}`
+  calendar = `"calendar":{"cron":"0 0 * 2 1#5","zone":"UTC"}`
   due = `"due":"2016-02-29T00:00:00Z"`
   lines = [
-    `{"scheduled":{"from":"2016-01-01T00:00:00Z",` + leap_monday + `}}`,
+    `{"scheduled":{"from":"2016-01-01T00:00:00Z",` + calendar + `}}`,
     `{"started":{` + due + `,"repeat":"safe"}}`,
     `{"retrying":{` + due + `,"detail":"exit code 1","next_attempt":"` + next_attempt + `"}}`,
   ].map(event => journal_line("fetch", event, failed_at))
@@ -125,7 +125,7 @@ test "a saved failure is warned of if it's over a minute ahead, and a long delay
     ("2016-02-29T00:00:00Z", "2043-07-17T00:00:00Z", false),
   )
 
-  with_jobs(retried_job("fetch", 5, each("1m", "10000d"), "0 0 * 2 1#5"), () => {
+  with_jobs(retried_job("fetch", 5, each("1m", "10000d"), leap_monday), () => {
     write_saved_failure(failed_at, next_attempt)
     warning = if is_warned_of { "{retry_warning} {next_attempt}\n" } else { "" }
     expect run_command("once") == CommandResult { stderr: warning }

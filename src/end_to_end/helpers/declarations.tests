@@ -33,3 +33,4 @@ pub fn retried_job(
 
 pub const previous = "first_due = previous\n"
 pub const new_year = "0 0 1 1 *"
+pub const leap_monday = "0 0 * 2 1#5"  // It came in 2016, and doesn't again until 2044.
