@@ -10,6 +10,7 @@ import ./account { Account, Ending, Event }
 import ./calendar
 import ./checkpoint { Checkpoint, way_out }
 import ./place { Place }
+import ./runner_lock
 
 pub data Record { at: Moment, job: Text, event: Event }
 
@@ -261,28 +262,6 @@ fn buffer_line(edit input: io.Reader) -> Size? {
   }
 }
 
-// Long enough for a reader to let go of the runner's lock, or for a killed runner's commands to
-// die.
-const lock_wait = 2s
-
-// A runner holds this lock for as long as it lives. It's on the folder, because someone might
-// delete a lock file that looked stale.
-pub fn lock_for_runner(folder: io.Folder) -> io.Lock { lock_folder(folder, shared: false) }
-
-// Like `keep_runners_out`, but waits for one that's dying, and fails if one is still alive.
-pub fn wait_for_no_runner(folder: io.Folder) -> io.Lock { lock_folder(folder, shared: true) }
-
-fn lock_folder(folder: io.Folder, shared: Bool) -> io.Lock {
-  folder.lock(lock_wait, shared) catch io.Error { reason: :busy, .. } {
-    fail error.other("another runner, or a job that it started, is using {folder.name}")
-  }
-}
-
-// Returns none if a runner is alive. Otherwise none can start until the result is dropped.
-pub fn keep_runners_out(folder: Path) -> io.Lock? {
-  io.lock("{folder}/", 0s, shared: true) catch io.Error { reason: :busy, .. } { return none }
-}
-
 // A runner creates the journal even if it has no jobs, so this is likely to be the wrong folder.
 fn no_journal(folder: Path) -> error.Error {
   error.other("there's no journal in {folder.display()}")
@@ -307,8 +286,8 @@ pub fn read(folder: Path) -> Snapshot {
 // end has been written over. The caller then has to forget those events, and try again.
 pub fn try_read(folder: Path, visit: fn(Str, Event)) -> Snapshot? {
   // The only lock that it tries is one that it can't get while a runner is going.
-  claim never uses io.File.lock except [keep_runners_out]
-  claim never uses files except [files.read, keep_runners_out]
+  claim never uses io.File.lock except [runner_lock.keep_runners_out]
+  claim never uses files except [files.read, runner_lock.keep_runners_out]
 
   // A writer saves the checkpoint after the journal, so it's read before.
   var replay = Replay { awaited: checkpoint.read(io.Folder.open_to_read(folder)) }
@@ -323,7 +302,7 @@ pub fn try_read(folder: Path, visit: fn(Str, Event)) -> Snapshot? {
   opened = file.stat()
   var seen = opened, is_runner_alive = false
   loop {
-    is_runner_alive = keep_runners_out(folder) is none
+    is_runner_alive = runner_lock.keep_runners_out(folder) is none
     replay.read_on(file, record => visit(record.job, record.event)) catch e {
       if file.stat() != seen { return none }
       fail e

@@ -3,6 +3,7 @@ import error
 import ./account { Ending }
 import ./calendar
 import ./journal { Journal }
+import ./runner_lock
 
 pub type Verdict = completed | failed
 
@@ -10,7 +11,7 @@ pub fn resolve(folder: Path, job: Str, due: Moment, verdict: Verdict) {
   var log = Journal.open(folder)
 
   // If no runner has started since the crash, nobody has recorded it yet.
-  no_runner = journal.keep_runners_out(folder)
+  no_runner = runner_lock.keep_runners_out(folder)
   if no_runner is not none { _ = log.append(job, :ended(Ending.of_crash(due))) }
 
   outcome: account.Outcome = match verdict {

@@ -17,6 +17,7 @@ import ./journal { Journal }
 import ./launcher
 import ./place { Place }
 import ./planner
+import ./runner_lock
 import ./terminals { Terminals }
 
 // A sleep doesn't notice a suspend or a change of the clock, so every job is looked at this often.
@@ -217,15 +218,15 @@ fn Runner.new(lock: io.Lock, take opened: Journal, take printed_to: Terminals) -
 fn take_over(taken: Place, take folder: io.Folder) -> (io.Lock, Journal) {
   // The journal is in the very folder that's locked.
   claim if succeeds {
-    last journal.lock_for_runner(locked) returned _ and identical(locked, result.1.folder)
+    last runner_lock.hold(locked) returned _ and identical(locked, result.1.folder)
   }
 
-  no_runner = journal.wait_for_no_runner(folder)
+  no_runner = runner_lock.wait_for_no_runner(folder)
   var opened = Journal.open_in(taken, folder)
   record_unfinished_runs(edit opened, Ending.of_crash)
   _ = take no_runner
 
-  lock = journal.lock_for_runner(opened.folder)
+  lock = runner_lock.hold(opened.folder)
   opened.refresh()
   record_unfinished_runs(edit opened, Ending.of_crash)
   (lock, opened)

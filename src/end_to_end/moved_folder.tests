@@ -3,8 +3,8 @@ import file_details
 import io
 import sim
 import server/scenarios { run_command, start_command, wait, write_file }
-import /src/journal
 import /src/main { with_jobs }
+import /src/runner_lock
 import ./helpers/crashes { crash_during, resolve_bill }
 import ./helpers/declarations { job, previous }
 import ./helpers/machine { go_down_for, jobs_file, journal_file, script, state_folder }
@@ -76,7 +76,7 @@ test "a folder that's moved at any point of a runner's work gets nothing more fr
       1m,
       () => run_command("once"),
       _ => {
-        is_taken = journal.keep_runners_out(state_folder) is none
+        is_taken = runner_lock.keep_runners_out(state_folder) is none
         if not is_taken { return none }
         move.apply()
         some((state_files(), starts()))
