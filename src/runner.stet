@@ -51,8 +51,8 @@ pub type Mode = once | keep_running
 
 // Returns the signal that stopped it, if one did.
 pub fn run(path: Path, jobs_file: Path, mode: Mode) -> unix.SignalKind? {
-  printed_to = Terminals.find()
-  printed_to.check_open()
+  terminals = Terminals.find()
+  terminals.check_open()
   declared = jobs.read(jobs_file)
 
   // This returns at once. Without it, a SIGHUP that nohup left ignored never reaches the queue.
@@ -60,10 +60,10 @@ pub fn run(path: Path, jobs_file: Path, mode: Mode) -> unix.SignalKind? {
   sockets.receive_signals([:term, :int, :hup], signals => {
     io.make_private_folders(path)
     folder = io.Folder.open_to_edit(path)
-    taken = Place.of(path, folder)
+    place = Place.of(path, folder)
     {
-      (lock, opened) = take_over(taken, folder)
-      var runner = Runner.new(lock, opened, printed_to)
+      (lock, journal) = take_over(place, folder)
+      var runner = Runner.new(lock, journal, terminals)
       runner.adopt(declared)
       runner.serve(jobs_file, mode, signals) catch e {
         runner.commands.stop_all()
@@ -71,7 +71,7 @@ pub fn run(path: Path, jobs_file: Path, mode: Mode) -> unix.SignalKind? {
         fail e
       }
     } catch e {
-      if e is journal.Unusable(_) | io.Error(_) { taken.check_not_being_removed() }
+      if e is journal.Unusable(_) | io.Error(_) { place.check_not_being_removed() }
       fail e
     }
   })
@@ -117,9 +117,9 @@ fn Runner.wait(edit self, alarm: Moment?, signals: sockets.SignalQueue) -> unix.
 }
 
 // Returns when it's time for `check_surroundings`, which also reports any failure to look.
-fn watch(taken: Place, printed_to: Terminals) {
+fn watch(place: Place, terminals: Terminals) {
   while tasks.sleep(watch_interval) is :woke {
-    if not printed_to.are_open() or not (taken.is_unmoved() catch _ { false }) { return }
+    if not terminals.are_open() or not (place.is_unmoved() catch _ { false }) { return }
   }
 }
 
@@ -198,16 +198,16 @@ fn Runner.stop_commands(edit self) {
   }
 }
 
-fn Runner.new(lock: io.Lock, take opened: Journal, take printed_to: Terminals) -> Runner {
+fn Runner.new(lock: io.Lock, take journal: Journal, take terminals: Terminals) -> Runner {
   shared_lock = match Exec.from_file(lock.file, 0) {
     :ok(conn) => conn
-    :failed(cause) => fail opened.folder.error("", cause)
+    :failed(cause) => fail journal.folder.error("", cause)
   }
 
   Runner {
     lock: shared_lock,
-    journal: opened,
-    terminals: printed_to,
+    journal,
+    terminals,
     commands: Children<Text>.new(0),
     own_files: launcher.count_open_files(),
   }
@@ -215,31 +215,31 @@ fn Runner.new(lock: io.Lock, take opened: Journal, take printed_to: Terminals) -
 
 // Once a runner has its lock, the other commands take any run without a result to be going. So
 // crashes are recorded before that, and again after, in case another runner came and went.
-fn take_over(taken: Place, take folder: io.Folder) -> (io.Lock, Journal) {
+fn take_over(place: Place, take folder: io.Folder) -> (io.Lock, Journal) {
   // The journal is in the very folder that's locked.
   claim if succeeds {
     last runner_lock.hold(locked) returned _ and identical(locked, result.1.folder)
   }
 
   no_runner = runner_lock.wait_for_no_runner(folder)
-  var opened = Journal.open_in(taken, folder)
-  record_unfinished_runs(edit opened, Ending.of_crash)
+  var journal = Journal.open_in(place, folder)
+  record_unfinished_runs(edit journal, Ending.of_crash)
   _ = take no_runner
 
-  lock = runner_lock.hold(opened.folder)
-  opened.refresh()
-  record_unfinished_runs(edit opened, Ending.of_crash)
-  (lock, opened)
+  lock = runner_lock.hold(journal.folder)
+  journal.refresh()
+  record_unfinished_runs(edit journal, Ending.of_crash)
+  (lock, journal)
 }
 
 // Other runners have to be locked out, so that an intent with no result has no command behind it.
-fn record_unfinished_runs(edit opened: Journal, ending_of: fn(Moment) -> Ending) {
-  for name in opened.accounts().keys() {
-    job = opened.account(name)
+fn record_unfinished_runs(edit journal: Journal, ending_of: fn(Moment) -> Ending) {
+  for name in journal.accounts().keys() {
+    job = journal.account(name)
     event: Event = :ended(ending_of(job.through))
 
     // It's refused if someone else has just recorded it.
-    if job.is_running() and opened.append(name, event) { log(name, describe(event)) }
+    if job.is_running() and journal.append(name, event) { log(name, describe(event)) }
   }
 }
 
