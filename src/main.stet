@@ -182,8 +182,9 @@ fn Options.state_folder(self) -> Path {
 fn Options.snapshot(self) -> journal.Snapshot { journal.read(@state_folder()) }
 
 fn run_jobs(options: Options, mode: runner.Mode) {
-  stopped_by = runner.run(options.state_folder(), options.jobs_file(), mode)
-  if stopped_by is some(signal) { Signals.exit_with_signal(signal) }
+  runner.run(options.state_folder(), options.jobs_file(), mode) catch runner.Signaled { signal } {
+    Signals.exit_with_signal(signal)
+  }
 }
 
 fn perform(options: Options) {

@@ -4,7 +4,7 @@ import io
 import tasks
 
 // A rename and the link that's left behind are two steps, with nothing at the path in between.
-const link_wait = 2s
+pub const usual_link_wait = 2s
 
 // Long enough for `rm -r` to get from the folder's files to the folder.
 const removal_wait = 500ms
@@ -26,7 +26,8 @@ pub fn Place.is_unmoved(self) -> Bool {
   io.stat(@path) is some(found) and found.is_same_file(@identity)
 }
 
-pub fn Place.check_unmoved(self) {
+// If nothing is at the path, a link has `link_wait` to appear there.
+pub fn Place.check_unmoved(self, link_wait: Duration = usual_link_wait) {
   if @is_unmoved() { return }
   deadline = Clock.monotonic() + link_wait
   while not io.exists(@path) and Clock.monotonic() < deadline and tasks.sleep(100ms) is :woke {}

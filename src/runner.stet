@@ -1,5 +1,7 @@
 // Carries out the planner's decisions. Each is saved in the journal before anything is done about
-// it, and different jobs run side by side.
+// it, and different jobs run side by side. runner/stopping.stet says why and how it stops.
+part runner/stopping
+
 import children { Children }
 import clock
 import error
@@ -15,16 +17,13 @@ import ./calendar { Timeline, show }
 import ./jobs { Job }
 import ./journal { Journal }
 import ./launcher
-import ./place { Place }
+import ./place { Place, usual_link_wait }
 import ./planner
 import ./runner_lock
 import ./terminals { Terminals }
 
 // A sleep doesn't notice a suspend or a change of the clock, so every job is looked at this often.
 const clock_check_interval = 5s
-
-// A runner that's waiting looks this often for a reason to stop that comes with no signal.
-const watch_interval = 1s
 
 // Without this, a safe job that the system keeps failing to start would fill the journal.
 const pause_after_unknown = 10s
@@ -49,8 +48,8 @@ type Runner {
 // With `:once`, the runner deals with the due times that have already come, and then exits.
 pub type Mode = once | keep_running
 
-// Returns the signal that stopped it, if one did.
-pub fn run(path: Path, jobs_file: Path, mode: Mode) -> unix.SignalKind? {
+// Returns only when `once` has caught up. Any other end is a failure, even a signal.
+pub fn run(path: Path, jobs_file: Path, mode: Mode) {
   terminals = Terminals.find()
   terminals.check_open()
   declared = jobs.read(jobs_file)
@@ -65,43 +64,29 @@ pub fn run(path: Path, jobs_file: Path, mode: Mode) -> unix.SignalKind? {
       (lock, journal) = take_over(place, folder)
       var runner = Runner.new(lock, journal, terminals)
       runner.adopt(declared)
-      runner.serve(jobs_file, mode, signals) catch e {
-        runner.commands.stop_all()
-        if e is terminals.Closed(_) { record_unfinished_runs(edit runner.journal, Ending.of_stop) }
-        fail e
-      }
+      runner.serve_until_stopped(jobs_file, mode, signals)
     } catch e {
+      // The runner has stopped by now, so this only chooses what to report.
       if e is journal.Unusable(_) | io.Error(_) { place.check_not_being_removed() }
       fail e
     }
   })
 }
 
-fn Runner.serve(
-  edit self,
-  jobs_file: Path,
-  mode: Mode,
-  signals: sockets.SignalQueue,
-) -> unix.SignalKind? {
+fn Runner.serve(edit self, jobs_file: Path, mode: Mode, signals: sockets.SignalQueue) {
   // If `once` took on later due times, a job that overruns its period would never let it exit.
   began = Clock.now()
   loop {
     @warn_of_clock()
     var signal = @start_due_jobs(if mode == :once { began } else { Clock.now() }, signals)
     if signal is none {
-      if mode == :once and @commands.is_empty() { return none }
+      if mode == :once and @commands.is_empty() { return }
       signal = @wait(if mode == :once { none } else { @next_alarm() }, signals)
     }
 
-    signal = most_urgent(signal, signals)
-    @check_surroundings()
-    if signal is some(:term | :int) {
-      @stop_commands()
-      return signal
-    }
-
+    should_reload = @check_for_stop(signal, signals)
     @record_exits(is_stopping: false)
-    if signal is some(:hup) { @reload(jobs_file) }
+    if should_reload { @reload(jobs_file) }
   }
 }
 
@@ -110,36 +95,9 @@ fn Runner.wait(edit self, alarm: Moment?, signals: sockets.SignalQueue) -> unix.
   (_, _, _, signal) = tasks.race(
     () => @commands.wait(),
     () => sleep_until(alarm),
-    () => watch(@journal.place, @terminals),
+    () => watch_surroundings(@journal.place, @terminals),
     () => signals.next(clock_check_interval),
   )
-  signal
-}
-
-// Returns when it's time for `check_surroundings`, which also reports any failure to look.
-fn watch(place: Place, terminals: Terminals) {
-  while tasks.sleep(watch_interval) is :woke {
-    if not terminals.are_open() or not (place.is_unmoved() catch _ { false }) { return }
-  }
-}
-
-// The terminal comes last, since looking for the folder may take a while.
-fn Runner.check_surroundings(self) {
-  @journal.place.check_unmoved()
-  @terminals.check_open()
-}
-
-// A wait can end for an exit or a SIGHUP while an earlier request to stop is still unread. So this
-// reads on, until it has such a request or no signal is left.
-fn most_urgent(first: unix.SignalKind?, signals: sockets.SignalQueue) -> unix.SignalKind? {
-  var signal = first
-  while signal is not some(:term | :int) and signals.next(0s) is some(unread) {
-    invariant (signal is some(:term | :int))
-      == (first is some(:term | :int) or sockets.SignalQueue.next returned some(:term | :int))
-
-    signal = unread
-  }
-
   signal
 }
 
@@ -188,14 +146,6 @@ fn Runner.reload(edit self, jobs_file: Path) {
 
   @adopt(declared)
   Log.line("reloaded the jobs file")
-}
-
-fn Runner.stop_commands(edit self) {
-  for name in @timelines.keys() { @commands.stop(name) }
-  while not @commands.is_empty() {
-    @commands.wait()
-    @record_exits(is_stopping: true)
-  }
 }
 
 fn Runner.new(lock: io.Lock, take journal: Journal, take terminals: Terminals) -> Runner {
@@ -292,6 +242,7 @@ fn Runner.start_due_jobs(
     // A job that a reload adds during `once` may have a past time that came after that began.
     horizon = max(until, @timeline(name).newest_past_time() else until)
     while @next_event(name, horizon) is some(event) {
+      // A stop would leave a new run unknown, so look for one first. `append` looks at the folder.
       if signals.next(0s) is some(signal) { return signal }
       @terminals.check_open()
 
@@ -337,7 +288,7 @@ fn Runner.launch(edit self, name: Str, due: Moment) {
   job = @declared.get(name) else panic("a removed job is never started")
 
   // Saving and logging the intent may have taken any time.
-  @check_surroundings()
+  check_surroundings(@journal.place, @terminals)
   if Clock.now() - due > job.policy.max_late {
     @record(name, too_late_to_start(@journal.account(name)))
     return

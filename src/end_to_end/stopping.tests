@@ -165,3 +165,19 @@ test "a runner that can't write the journal stops its commands, and exits with 1
     expect output_of("unknown") == "quick 2027-03-01T10:00:00Z\nslow 2027-03-01T10:00:00Z\n"
   })
 }
+
+test "a disk that fails during a stop doesn't cut short a command's time to clean up" {
+  with_jobs(job("quick") + job("slow"), () => {
+    script("quick", takes: 1h)
+    Exec.register("/bin/sh", Script { steps: [:sleep(1h)], ignores_signals: true }, ["slow"])
+    go_down_for(90m)
+    runner = start_command("run")
+    wait(1s)
+    set_disk_fault(:error)
+    runner.signal(:term)
+    expect runner.wait_for_exit(9s) is none and runner.wait_for_exit(3s) == 1
+
+    set_disk_fault(:ok)
+    expect output_of("unknown") == "quick 2027-03-01T10:00:00Z\nslow 2027-03-01T10:00:00Z\n"
+  })
+}
