@@ -15,7 +15,8 @@ pub data Skip { span: Span, reason: SkipReason }
 pub data Run { due: Moment, repeat: Repeat, combined: Span? = none }
   where if combined is some(span) { span.last < due }
 
-pub fn Run.first_due(self) -> Moment { @combined?.first else @due }
+// Returns the oldest due time that this run accounts for.
+pub fn Run.earliest_covered(self) -> Moment { @combined?.first else @due }
 
 // A run ends as `skipped` if it was too late to start once its intent had been saved.
 pub type Outcome = completed | failed | unknown | skipped
@@ -258,6 +259,9 @@ pub proof fn events_decide_all(a: Account, b: Account) {
 
 pub fn Account.new() -> Account { Account {} }
 
+// Whether the job was in the jobs file when a runner last looked.
+pub fn Account.is_in_force(self) -> Bool { @eras.last()?.calendar is not none }
+
 pub fn Account.is_running(self) -> Bool { @phase is :running(_) }
 pub fn Account.is_retrying(self) -> Bool { @phase is :retrying(_) }
 
@@ -286,7 +290,7 @@ pub fn Account.accepts(self, event: Event) -> Bool {
     :scheduled(era) =>
       era.from >= @reached() and (era.past_time is not some(due) or @may_bring_in(due))
     :skipped(skip) => @may_move_on_to(skip.span.first)
-    :started(run) => @may_move_on_to(run.first_due()) or @is_fair_retry(run)
+    :started(run) => @may_move_on_to(run.earliest_covered()) or @is_fair_retry(run)
     :ended(ending) => @is_running() and ending.due == @through
     :resolved(ending) => @unknown.has(ending.due) and ending.outcome is :completed | :failed
     :retrying(retry) => @phase == :running(:safe) and retry.due == @through
@@ -297,7 +301,7 @@ pub fn Account.accepts(self, event: Event) -> Bool {
 // Only a job that's being added gets a past time, and never at or behind one that's been dealt
 // with.
 pub fn Account.may_bring_in(self, past_time: Moment) -> Bool {
-  @eras.last()?.calendar is none and past_time > @through
+  not @is_in_force() and past_time > @through
 }
 
 fn Account.may_move_on_to(self, due: Moment) -> Bool {

@@ -41,7 +41,7 @@ const clock_nudge = 1m
 // Says why a job is quiet, if the clock has gone back by more than a nudge.
 // `failed_at` is when an attempt last left it retrying.
 pub fn clock_warning(job: Account, failed_at: Moment?, now: Moment) -> Text? {
-  if job.eras.last()?.calendar is none { return none }
+  if not job.is_in_force() { return none }
   if job.reached() - now > clock_nudge {
     return "the clock has gone back, so nothing is due until after {calendar.show(job.reached())}"
   }
@@ -74,7 +74,7 @@ pub fn next_event(
   // A step begins with the first due time that hasn't been dealt with, unless it's a retry.
   claim if result is some(:skipped(skip)) { timeline.next(job.through) == skip.span.first }
   claim if result is some(:started(run)) and run.due != job.through {
-    timeline.next(job.through) == run.first_due()
+    timeline.next(job.through) == run.earliest_covered()
   }
 
   // No due time falls between a run and the times that it combines.

@@ -72,7 +72,7 @@ pub fn unknown(snapshot: Snapshot) -> Text {
 pub fn failing(snapshot: Snapshot) -> Text {
   var lines = ""
   for name, job in snapshot.accounts {
-    if not is_removed(job) and job.failing() is some(due) { lines.add("{name} {show(due)}\n") }
+    if job.is_in_force() and job.failing() is some(due) { lines.add("{name} {show(due)}\n") }
   }
 
   lines
@@ -107,7 +107,5 @@ pub fn status(snapshot: Snapshot, now: Moment) -> Text {
 fn activity(job: Account) -> Str {
   if job.is_running() { return "running" }
   if job.is_retrying() { return "retrying" }
-  if is_removed(job) { "removed" } else { "idle" }
+  if job.is_in_force() { "idle" } else { "removed" }
 }
-
-fn is_removed(job: Account) -> Bool { job.eras.last()?.calendar is none }
