@@ -66,6 +66,8 @@ pub type Account {
   // The newest due time that has completed, and the newest with a failure. Resolving counts too.
   pub readonly last_completed: Moment? = none,
   pub readonly last_failed: Moment? = none,
+  // What the clock read when an attempt last left the job retrying. This isn't a due time.
+  pub readonly clock_at_last_failure: Moment? = none,
   // Every event that the account has accepted, in order.
   pub readonly accepted: ProofOnly<List<Event>> = proof_only([]),
 }
@@ -251,9 +253,9 @@ spec fn has_recovered(events: [Event], failed: Moment) -> Bool {
   any event in events { due_with(event, :completed) is some(due) and due >= failed }
 }
 
-// So whoever replays the same events gets the same account.
+// So whoever replays the same events, with the same clock readings, gets the same account.
 pub proof fn events_decide_all(a: Account, b: Account) {
-  require identical(a.accepted, b.accepted)
+  require identical(a.accepted, b.accepted), a.clock_at_last_failure == b.clock_at_last_failure
   claim identical(a, b)
 }
 
@@ -312,8 +314,9 @@ fn Account.is_fair_retry(self, run: Run) -> Bool {
   @phase is :may_retry | :retrying(_) and run == Run { due: @through, repeat: :safe }
 }
 
-// Returns false, and changes nothing, if the account doesn't accept the event.
-pub fn Account.apply(edit self, event: Event) -> Bool {
+// Returns false, and changes nothing, if the account doesn't accept the event. `saved_at` is the
+// clock's reading in the event's record, if it has one, and has no say in what's accepted.
+pub fn Account.apply(edit self, event: Event, saved_at: Moment? = none) -> Bool {
   claim result == (old self).accepts(event)
   claim if result { @accepted == old @accepted + [event] } else { identical(self, old self) }
   claim if result and covered(event) is some((_, last)) {
@@ -321,6 +324,9 @@ pub fn Account.apply(edit self, event: Event) -> Bool {
   } else {
     @through == old @through
   }
+
+  claim @clock_at_last_failure
+    == if result and event is :retrying(_) { saved_at } else { old @clock_at_last_failure }
 
   // An ending is for the run that's going, and a new calendar can't reach back over what's decided.
   claim if event is :ended(ending) {
@@ -391,6 +397,7 @@ pub fn Account.apply(edit self, event: Event) -> Bool {
       @phase = :retrying(retry.next_attempt)
       @failures += 1
       @follows_failure = true
+      @clock_at_last_failure = saved_at
     }
     :gave_up(_) => {
       @phase = :settled

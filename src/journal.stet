@@ -64,8 +64,6 @@ pub fn Journal.accounts(self) -> read Map<Text, Account> { @replay.accounts }
 
 pub fn Journal.account(self, job: Str) -> read Account { @replay.account(job) }
 
-pub fn Journal.failed_at(self, job: Str) -> Moment? { @replay.failed_at.get(job) }
-
 // Returns true once the event is on the disk, or false if the job's account refuses it. After a
 // failure, the accounts may be ahead of the disk, so this Journal mustn't be used again.
 pub fn Journal.append(edit self, job: Str, event: Event) -> Bool {
@@ -148,6 +146,13 @@ fn Journal.take_turn(edit self) -> io.Appender {
   // Nothing is cut off, or put in the checkpoint, while the journal lacks part of the saved one.
   claim before io.Appender.cut_to(_, _) { has_reached_checkpoint() }
   claim before checkpoint.save(_, _) { has_reached_checkpoint() and io.Appender.sync returned _ }
+
+  // It has a turn only if the folder was then still at its path, and no sync failed.
+  claim if succeeds {
+    after io.Folder.open_appender(_, _, _) returned _ { Place.is_unmoved returned true }
+  }
+
+  claim if succeeds { io.Appender.sync never failed }
 
   // Opening a journal that has been deleted would create an empty one.
   had_records = @replay.end > 0 or checkpoint.read(@folder) is not none

@@ -34,7 +34,7 @@ pub data ModelJob {
   // The hour that each failed attempt was due, along with the runs that were resolved as failed.
   failures: List<Int> = [],
   next_attempt: Int = 0,
-  last_failed_at: Int = 0,
+  clock_at_last_failure: Int = 0,
 }
 
 fn ModelJob.latest(self) -> Int { @outcomes.keys().last() else -1 }
@@ -112,7 +112,7 @@ fn ModelJob.start(edit self, hour: Int, now: Int, behavior: Behavior) {
   if behavior == :exits_with_error {
     @failures.push(hour)
     @next_attempt = now + declared.delay
-    @last_failed_at = now
+    @clock_at_last_failure = now
     if declared.is_safe { @outcomes[hour] = "retrying" }
   }
 }
@@ -139,7 +139,7 @@ pub fn ModelJob.clock_warning(self, now: Int) -> (Text, Int)? {
   if @declaration is none { return none }
   reached = max(@latest(), @calendars.last()?.0 else 0)
   if now < reached { return ("nothing is due until after", reached) }
-  if @outcomes.get(@latest()) == "retrying" and now < @last_failed_at {
+  if @outcomes.get(@latest()) == "retrying" and now < @clock_at_last_failure {
     return ("the next attempt isn't until", @next_attempt)
   }
 

@@ -39,15 +39,14 @@ pub fn calendar_change(
 const clock_nudge = 1m
 
 // Says why a job is quiet, if the clock has gone back by more than a nudge.
-// `failed_at` is when an attempt last left it retrying.
-pub fn clock_warning(job: Account, failed_at: Moment?, now: Moment) -> Text? {
+pub fn clock_warning(job: Account, now: Moment) -> Text? {
   if not job.is_in_force() { return none }
   if job.reached() - now > clock_nudge {
     return "the clock has gone back, so nothing is due until after {calendar.show(job.reached())}"
   }
 
   :retrying(next_attempt) = job.phase else return none
-  if (try failed_at) - now <= clock_nudge { return none }
+  if (try job.clock_at_last_failure) - now <= clock_nudge { return none }
   "the clock has gone back, so the next attempt isn't until {calendar.show(next_attempt)}"
 }
 

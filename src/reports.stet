@@ -94,9 +94,7 @@ pub fn status(snapshot: Snapshot, now: Moment) -> Text {
       show_if_any(job.last_completed),
     ])
     if job.phase is :retrying(time) { notes.add("{name}: next attempt at {show(time)}\n") }
-    if planner.clock_warning(job, snapshot.failed_at.get(name), now) is some(warning) {
-      notes.add("{name}: {warning}\n")
-    }
+    if planner.clock_warning(job, now) is some(warning) { notes.add("{name}: {warning}\n") }
   }
 
   heading = if snapshot.is_runner_alive { "A runner is active." } else { "No runner is active." }

@@ -105,7 +105,7 @@ fn Runner.wait(edit self, alarm: Moment?, signals: sockets.SignalQueue) -> unix.
 fn Runner.warn_of_clock(edit self) {
   now = Clock.now()
   for name, job in @journal.accounts() {
-    match planner.clock_warning(job, @journal.failed_at(name), now) {
+    match planner.clock_warning(job, now) {
       some(warning) => if @clock_warnings.get(name) != warning {
         log(name, warning)
         @clock_warnings[name] = warning

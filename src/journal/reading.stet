@@ -1,11 +1,7 @@
 // Reads the journal for a report, without changing it or holding up a runner.
 part of journal
 
-pub data Snapshot {
-  accounts: Map<Text, Account>,
-  failed_at: Map<Text, Moment>,
-  is_runner_alive: Bool,
-}
+pub data Snapshot { accounts: Map<Text, Account>, is_runner_alive: Bool }
 
 pub fn read(folder: Path) -> Snapshot {
   loop {
@@ -52,12 +48,7 @@ pub fn try_read(folder: Path, visit: fn(Str, Event)) -> Snapshot? {
   if seen != opened and not replay.is_start_of(file) { return none }
   if replay.awaited is not none { fail Unusable.shortened }
 
-  var snapshot = Snapshot {
-    accounts: take replay.accounts,
-    failed_at: take replay.failed_at,
-    is_runner_alive,
-  }
-
+  var snapshot = Snapshot { accounts: take replay.accounts, is_runner_alive }
   if is_runner_alive { return snapshot }
 
   for name, edit job in snapshot.accounts {

@@ -4,7 +4,6 @@ part of journal
 // What the lines so far add up to. `end` is where the last whole one ends.
 type Replay {
   accounts: Map<Text, Account> = Map(),
-  failed_at: Map<Text, Moment> = Map(),  // when an attempt last left each job retrying
   end: Size = 0,
   line_count: Int = 0,
   crc: u32 = 0,  // of all those lines
@@ -17,6 +16,11 @@ type Replay {
   // Each job's account has taken exactly the events that those lines have for it.
   claim every job: Text {
     identical(accepted_by(@accounts, job), events_in(@text, job))
+  }
+
+  // It has the clock's reading from the last of those lines that left the job retrying.
+  claim every job: Text {
+    @accounts.get(job)?.clock_at_last_failure == failure_clock_in(@text, job)
   }
 
 spec fn accepted_by(accounts: Map<Text, Account>, job: Str) -> [Event] {
@@ -40,9 +44,29 @@ spec fn event_in(line: [u8], job: Str) -> [Event] {
   }
 }
 
+spec fn failure_clock_in(text: [u8], job: Str) -> Moment? {
+  opaque
+
+  decreases text.size
+
+  if text.is_empty() { return none }
+  start = (text[..text.size - 1].find_last('\n') else -1) + 1
+  failure_clock_on(text[start..text.size - 1], job) else failure_clock_in(text[..start], job)
+}
+
+spec fn failure_clock_on(line: [u8], job: Str) -> Moment? {
+  if line.size <= 1 << 48 and decode(line) is some(record) and record.job == job {
+    if record.event is :retrying(_) { record.at } else { none }
+  } else {
+    none
+  }
+}
+
 proof fn one_more_line(text: [u8], line: [u8], job: Str) {
   require is_whole(text), not line.has('\n')
   claim identical(events_in(text + line + ['\n'], job), events_in(text, job) + event_in(line, job))
+  claim failure_clock_in(text + line + ['\n'], job)
+    == (failure_clock_on(line, job) else failure_clock_in(text, job))
 }
 
 const no_account = Account.new()
@@ -61,11 +85,19 @@ fn Replay.look_out_for(edit self, saved: Checkpoint?) {
 fn Replay.add(edit self, line: [u8]) -> Record? {
   claim @text == if result is none { old @text } else { old @text + line + ['\n'] }
   claim result is none or identical(result, decode(line))
+  claim if result is some(record) {
+    last Account.apply(_, applied) returned true and identical(applied, record.event)
+  }
 
   record = try decode(line)
-  if not @accounts.get_or_insert(record.job, Account.new()).apply(record.event) { return none }
+  if not @accounts.get_or_insert(record.job, Account.new()).apply(record.event, record.at) {
+    return none
+  }
+
   prove every job: Text {
     identical(events_in(@text + line + ['\n'], job), events_in(@text, job) + event_in(line, job))
+      and failure_clock_in(@text + line + ['\n'], job)
+        == (failure_clock_on(line, job) else failure_clock_in(@text, job))
   } by {
     one_more_line(@text, line, job)
   }
@@ -74,7 +106,6 @@ fn Replay.add(edit self, line: [u8]) -> Record? {
   @end += line.size + 1
   @line_count += 1
   @crc = crc.crc32(crc.crc32(@crc, line), "\n")
-  if record.event is :retrying(_) { @failed_at[record.job] = record.at }
   if record.event is :started(_) {
     @last_intent = Checkpoint { size: @end, crc: @crc }
     if @awaited == @last_intent { @awaited = none }
@@ -164,9 +195,9 @@ pub proof fn restart_keeps_accounts(writer: Replay, reader: Replay, torn: [u8], 
 
   claim identical(writer.account(job), reader.account(job))
 
-  // They've read the same lines, so their accounts took the same events.
+  // They've read the same lines, so their accounts took the same events and clock readings.
   prove writer.text == reader.text
 
-  // Those events decide the rest.
+  // Those decide the rest.
   account.events_decide_all(writer.account(job), reader.account(job))
 }
