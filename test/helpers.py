@@ -1,4 +1,5 @@
 """Shared by the scripts here, which run the built program, $PROGRAM, in an empty folder."""
+import contextlib
 import json
 import os
 import pathlib
@@ -41,15 +42,34 @@ def set_up_daily(jobs, days_missed):
     return [stamp(latest - days * DAY) for days in reversed(range(days_missed))]
 
 
+def add_completed_runs(job, since, minutes):
+    """Adds a run to the journal for each of that many minutes after the time `since`."""
+    with open("state/journal", "a") as journal:
+        for minute in range(1, minutes + 1):
+            due = stamp(since + minute * 60)
+            journal.write(record(job, {"started": {"due": due, "repeat": "unsafe"}}))
+            journal.write(record(job, {"ended": {"due": due, "outcome": "completed"}}))
+
+
+@contextlib.contextmanager
+def started(*arguments, prefix=(), **options):
+    """Yields the program's process, and kills it afterward. The options are those of Popen."""
+    with subprocess.Popen([*prefix, *COMMAND, *arguments], **options) as process:
+        try:
+            yield process
+        finally:
+            process.kill()
+
+
 def run(*arguments):
     result = subprocess.run(COMMAND + list(arguments), capture_output=True, text=True, timeout=120)
     assert result.returncode == 0, result.stderr[-2000:]
     return result.stdout
 
 
-def history(job):
-    """Returns each row's outcome and number of due times."""
-    rows = [line.split() for line in run("history", job).splitlines()[1:]]
+def history(*job):
+    """Returns each row's outcome and number of due times, for one job or for all of them."""
+    rows = [line.split() for line in run("history", *job).splitlines()[1:]]
     return [(row[1], int(row[2])) for row in rows]
 
 

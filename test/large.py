@@ -6,7 +6,7 @@ import sys
 import time
 
 sys.dont_write_bytecode = True
-from helpers import COMMAND, DAY, history, record, run, set_up, set_up_daily, stamp
+from helpers import DAY, add_completed_runs, history, run, set_up, set_up_daily, started
 
 
 def test_clock_that_began_in_1970():
@@ -23,11 +23,7 @@ def test_year_of_runs_every_minute():
     minutes = 365 * 1440
     since = (int(time.time()) - 366 * DAY) // 60 * 60
     set_up({"poll": dict(command="true", missed="latest")}, "* * * * *", since)
-    with open("state/journal", "a") as journal:
-        for minute in range(1, minutes + 1):
-            due = stamp(since + minute * 60)
-            journal.write(record("poll", {"started": {"due": due, "repeat": "unsafe"}}))
-            journal.write(record("poll", {"ended": {"due": due, "outcome": "completed"}}))
+    add_completed_runs("poll", since, minutes)
     run("once")
     assert "idle" in run("status") and run("unknown") == "" and run("failing") == ""
     assert history("poll").count(("completed", 1)) == minutes + 1
@@ -47,10 +43,8 @@ def test_many_jobs():
 def test_most_retries():
     fetch = dict(command="exit 1", repeat="safe", retries=1000, retry_delay="1us")
     set_up_daily({"fetch": fetch}, days_missed=1)
-    runner = subprocess.Popen(COMMAND + ["run"], stderr=subprocess.PIPE, text=True)
-    try:
+    with started("run", stderr=subprocess.PIPE, text=True) as runner:
         assert any(line.startswith("fetch: failed") for line in runner.stderr)
-    finally:
         runner.terminate()
         runner.communicate(timeout=30)
     assert run("history").endswith("exit code 1, attempt 1001\n")

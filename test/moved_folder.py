@@ -6,7 +6,7 @@ import subprocess
 import sys
 
 sys.dont_write_bytecode = True
-from helpers import COMMAND, history, run, set_up_daily, wait_for_line
+from helpers import COMMAND, history, run, set_up_daily, started, wait_for_line
 
 REPLACE = "cp -a state new; rm -r state; ln -s new state"
 
@@ -20,14 +20,11 @@ def test_job_does_not_run_beside_itself():
     command = ("if [ $CATCHUP_ATTEMPT = 1 ]; then echo $$ > pid; sleep 60; "
                "else ! kill -0 $(cat pid); fi")
     [due] = set_up_daily({"sync": dict(command=command, repeat="safe")}, days_missed=1)
-    runner = subprocess.Popen(COMMAND + ["run"], stderr=subprocess.PIPE, text=True)
-    try:
+    with started("run", stderr=subprocess.PIPE, text=True) as runner:
         wait_for_line("pid")
         subprocess.run(REPLACE, shell=True, check=True)
         log = runner.communicate(timeout=5)[1]
         assert runner.returncode == 1 and "state folder was moved or replaced" in log, log
-    finally:
-        runner.kill()
     assert run("unknown") == f"sync {due}\n"
     run("once")
     assert history("sync") == [("completed", 1)]

@@ -6,7 +6,7 @@ import subprocess
 import sys
 
 sys.dont_write_bytecode = True
-from helpers import COMMAND, run, set_up_daily
+from helpers import COMMAND, history, set_up_daily
 
 
 def declare(count, command):
@@ -28,14 +28,10 @@ def once_under(limit, inherited=0):
             os.close(file)
 
 
-def outcomes():
-    return [line.split()[1] for line in run("history").splitlines()[1:]]
-
-
 def expect_each_ran_once(names, result):
     assert result.returncode == 0, result.stderr[-2000:]
     assert sorted(result.stdout.split()) == names
-    assert outcomes() == ["completed"] * len(names), result.stderr[-2000:]
+    assert history() == [("completed", 1)] * len(names), result.stderr[-2000:]
 
 
 def test_many_jobs_due_together():
@@ -54,7 +50,7 @@ def test_any_amount_of_room():
         if has_room or result.returncode == 0:
             expect_each_ran_once(names, result)
         else:
-            assert (result.returncode, result.stdout, outcomes()) == (1, "", []), (limit, inherited)
+            assert (result.returncode, result.stdout, history()) == (1, "", []), (limit, inherited)
 
 
 def test_jobs_start_together_where_there_is_room():

@@ -8,18 +8,15 @@ import sys
 import time
 
 sys.dont_write_bytecode = True
-from helpers import COMMAND, history, record, run, set_up_daily, stamp, wait_for_line
+from helpers import add_completed_runs, history, run, set_up_daily, started, wait_for_line
 
 
 def stop_runner_with(signal_number, once_written):
-    runner = subprocess.Popen(COMMAND + ["run"])
-    try:
+    with started("run") as runner:
         lines = [wait_for_line(name) for name in once_written]
         runner.send_signal(signal_number)
         assert runner.wait(30) == -signal_number
         return lines
-    finally:
-        runner.kill()
 
 
 def test_outcomes():
@@ -75,8 +72,7 @@ def test_shutdown_that_signals_every_process():
     command = "trap 'exit {}' TERM; echo $$ > $CATCHUP_JOB.pid; sleep 60 & wait"
     codes = {"tidy": 0, "rsync": 20}
     set_up_daily({name: dict(command=command.format(code)) for name, code in codes.items()}, 1)
-    runner = subprocess.Popen(COMMAND + ["run"])
-    try:
+    with started("run") as runner:
         shells = [int(wait_for_line(f"{name}.pid")) for name in codes]
         runner.send_signal(signal.SIGSTOP)
         for pid in [runner.pid] + shells:
@@ -84,16 +80,13 @@ def test_shutdown_that_signals_every_process():
         time.sleep(0.5)
         runner.send_signal(signal.SIGCONT)
         assert runner.wait(30) == -signal.SIGTERM
-    finally:
-        runner.kill()
     for name in codes:
         assert history(name) == [("unknown", 1)], history(name)
 
 
 def test_sighup_under_nohup():
     set_up_daily({"a": dict(command="echo > a")}, days_missed=1)
-    runner = subprocess.Popen(["nohup"] + COMMAND + ["run"], stdout=subprocess.DEVNULL)
-    try:
+    with started("run", prefix=["nohup"], stdout=subprocess.DEVNULL) as runner:
         wait_for_line("a")
         jobs = pathlib.Path("jobs.conf")
         renamed = jobs.read_text().replace("[a]", "[b]").replace("echo > a", "echo > b")
@@ -101,9 +94,6 @@ def test_sighup_under_nohup():
         runner.send_signal(signal.SIGHUP)
         wait_for_line("b")
         assert "a    removed" in run("status")
-    finally:
-        runner.kill()
-        runner.wait()
 
 
 def test_retries_in_real_time():
@@ -128,15 +118,11 @@ def processor_seconds(process):
 def test_runner_sleeps_while_times_wait_behind_a_retry():
     fetch = dict(command="echo > failed; exit 1", repeat="safe", retries=1, retry_delay="1h")
     set_up_daily({"fetch": fetch}, days_missed=3)
-    runner = subprocess.Popen(COMMAND + ["run"])
-    try:
+    with started("run") as runner:
         wait_for_line("failed")
         before = processor_seconds(runner)
         time.sleep(2)
         assert processor_seconds(runner) - before < 0.2
-    finally:
-        runner.kill()
-        runner.wait()
 
 
 def bytes_read(process):
@@ -145,16 +131,10 @@ def bytes_read(process):
 
 def test_suspended_report():
     set_up_daily({"bill": dict(command="echo > going; sleep 60")}, days_missed=1)
-    with open("state/journal", "a") as journal:
-        for minute in range(1, 100_001):
-            due = stamp(minute * 60)
-            journal.write(record("poll", {"started": {"due": due, "repeat": "unsafe"}}))
-            journal.write(record("poll", {"ended": {"due": due, "outcome": "completed"}}))
-    runner = subprocess.Popen(COMMAND + ["run"])
-    try:
+    add_completed_runs("poll", since=0, minutes=100_000)
+    with started("run") as runner:
         wait_for_line("going")
-        report = subprocess.Popen(COMMAND + ["history", "bill"], stdout=subprocess.PIPE, text=True)
-        try:
+        with started("history", "bill", stdout=subprocess.PIPE, text=True) as report:
             while bytes_read(report) < 1_000_000:
                 assert report.poll() is None
             report.send_signal(signal.SIGSTOP)
@@ -163,10 +143,6 @@ def test_suspended_report():
             report.send_signal(signal.SIGCONT)
             rows = report.communicate(timeout=30)[0]
             assert "running" in rows or "stopped with the runner" in rows, rows
-        finally:
-            report.kill()
-    finally:
-        runner.kill()
 
 
 test_outcomes()

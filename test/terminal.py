@@ -11,7 +11,7 @@ import termios
 import time
 
 sys.dont_write_bytecode = True
-from helpers import COMMAND, history, run, set_up_daily, wait_for_line
+from helpers import history, run, set_up_daily, started, wait_for_line
 
 
 @contextlib.contextmanager
@@ -22,16 +22,14 @@ def runner_on_terminal(mode, streams=("stdout", "stderr"), gets_sighup=True, is_
         window.close()
     files = {name: terminal if name in streams else subprocess.DEVNULL
              for name in ["stdin", "stdout", "stderr"]}
-    runner = subprocess.Popen(
-        COMMAND + [mode], **files, start_new_session=True,
-        preexec_fn=lambda: gets_sighup and fcntl.ioctl(terminal, termios.TIOCSCTTY, 0))
-    try:
-        yield runner, window
-    finally:
-        runner.kill()
-        runner.wait()
-        window.close()
-        terminal.close()
+
+    def attach():
+        if gets_sighup:
+            fcntl.ioctl(terminal, termios.TIOCSCTTY, 0)
+
+    with terminal, contextlib.closing(window):
+        with started(mode, **files, start_new_session=True, preexec_fn=attach) as runner:
+            yield runner, window
 
 
 def test_backlog_waits_for_the_next_runner(mode):
