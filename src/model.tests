@@ -1,6 +1,6 @@
-// A slow, plain model of one job, written from SPEC.md and NOTES.md. It takes one due time at a
-// time, and shares no code with the runner. Times are whole hours, and the clock is always just
-// after half past.
+// A slow, plain model of one job, written from SPEC.md, README.md and NOTES.md. It takes one due
+// time at a time, and shares no code with the runner. Times are whole hours, and the clock is
+// always just after half past.
 
 // A job is due at each hour that `period` divides. `expires` stands for a `max_late` of 100m, which
 // leaves just this hour and the last one useful. A retry is fixed for the start of the hour that's
